@@ -1,0 +1,50 @@
+// How a shrew chooses a model of a plant from the visits that it has recorded there.
+import ./habit { Habit, Visit, candidates, state_reached }
+
+// How many of the recorded offers aren't what the habit gives after the visits before them.
+pub spec fn wrong_offers(habit: Habit, visits: [Visit]) -> Int {
+  claim 0 <= result <= visits.size
+
+  last = visits.last() else return 0
+  earlier = visits[..visits.size - 1]
+  predicted = habit.states[state_reached(habit, earlier)].offer
+  wrong_offers(habit, earlier) + if predicted == last.offer { 0 } else { 1 }
+}
+
+pub fn mispredictions(habit: Habit, visits: [Visit]) -> Size {
+  claim result == wrong_offers(habit, visits)
+
+  var current: Size = 0, misses: Size = 0
+  for at, visit in visits {
+    invariant current == state_reached(habit, visits[..at])
+    invariant misses == wrong_offers(habit, visits[..at])
+
+    state = habit.states[current]
+    if state.offer != visit.offer { misses += 1 }
+    current = state.next(visit.reply)
+  }
+
+  misses
+}
+
+// It's a candidate, no other mispredicts fewer offers, and none that ties with it is simpler.
+pub spec fn is_best_fit(adopted: Habit, visits: [Visit]) -> Bool {
+  misses = wrong_offers(adopted, visits)
+  candidates.has(adopted) and every other in candidates {
+    misses < wrong_offers(other, visits)
+      or (misses == wrong_offers(other, visits) and adopted.states.size <= other.states.size)
+  }
+}
+
+pub fn best_fit(visits: [Visit]) -> Habit {
+  claim is_best_fit(result, visits)
+
+  candidates.min_by(habit => (mispredictions(habit, visits), habit.states.size))
+    else panic("there are no candidates")
+}
+
+// The candidates that mispredict at most `margin` more offers than the best one, which is included.
+pub fn plausible(visits: [Visit], margin: Size) -> List<Habit> {
+  fewest = mispredictions(best_fit(visits), visits)
+  candidates.filter(habit => mispredictions(habit, visits) - fewest <= margin)
+}
