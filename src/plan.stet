@@ -1,0 +1,72 @@
+// Works out the run of visits that gets a shrew the most, if its theories of the plants are right.
+// A plan may move between plants, so a shrew can cheat one and then feed at another.
+import ./habit { Habit, Offer, Reply }
+
+// Gains are counted in half drops, so that paying can cost less than a drop.
+pub const gain_per_drop = 2
+
+// What a shrew takes a plant to be: its habit, and the state that it's in now.
+pub data Belief { habit: Habit, state: Size } where state < habit.states.size
+
+pub fn Belief.offer(self) -> Offer { @habit.states[@state].offer }
+
+pub type Planner {
+  beliefs: List<Belief>,
+  paying_cost: Size,
+  // The most that's to be had from the states of all the plants, in a number of visits.
+  solved: Map<(List<Size>, Size), Int> = Map(),
+}
+
+pub fn Planner.new(beliefs: [Belief], paying_cost: Size) -> Planner {
+  Planner { beliefs: copy beliefs, paying_cost }
+}
+
+// The most that the shrew can gain in `visits` visits, if the first is to `plant` with this reply.
+pub fn Planner.gain(edit self, plant: Size, reply: Reply, visits: Size) -> Int {
+  require visits >= 1
+
+  @gain_from(@beliefs.map(belief => belief.state), plant, reply, visits)
+}
+
+// A shrew only pays if it gains by that.
+pub fn Planner.best_reply(edit self, plant: Size, visits: Size) -> Reply {
+  require visits >= 1
+
+  if @gain(plant, :pay, visits) > @gain(plant, :dash, visits) { :pay } else { :dash }
+}
+
+// The plants at which a best plan can start.
+pub fn Planner.best_plants(edit self, visits: Size) -> List<Size> {
+  require visits >= 1
+
+  gains = List.filled_by(@beliefs.size, plant => @gain(plant, @best_reply(plant, visits), visits))
+  var best = List<Size>()
+  for plant, gain in gains {
+    if gain == gains.max() { best.push(plant) }
+  }
+
+  best
+}
+
+fn Planner.gain_from(edit self, states: [Size], plant: Size, reply: Reply, visits: Size) -> Int {
+  state = @beliefs[plant].habit.states[states[plant]]
+  var next_states = copy states
+  next_states[plant] = state.next(reply)
+
+  cost = if reply == :pay { @paying_cost } else { 0 }
+  state.offer * gain_per_drop - cost + @best_gain_from(next_states, visits - 1)
+}
+
+fn Planner.best_gain_from(edit self, states: [Size], visits: Size) -> Int {
+  if visits == 0 { return 0 }
+  key = (copy states, visits)
+  if @solved.get(key) is some(gain) { return gain }
+
+  var best = 0  // Dashing costs nothing, so the best plan never loses.
+  for plant in 0..states.size {
+    for reply in Reply.all { best = max(best, @gain_from(states, plant, reply, visits)) }
+  }
+
+  @solved[key] = best
+  best
+}
