@@ -1,0 +1,117 @@
+// A shrew: what it remembers, where it goes, and whether it pays. Its decisions are given nothing
+// but its own diary, the time that's left and chance.
+import random { Rng }
+import ./habit { Habit, Offer, Reply, Visit }
+import ./plan { Belief, Planner }
+import ./theory { best_fit, is_best_fit, plausible }
+
+pub const plant_count = 3
+pub type PlantId = Int where 0 <= it < plant_count
+
+// A shrew makes one visit a day. This counts today's.
+pub type DaysLeft = Size where it >= 1
+
+// cost:      what it costs to sit on a pitcher under the eagles, in half drops
+// foresight: how many visits it plans
+// doubt:     how many more mispredictions than its theory a model may have, and still get a test
+// nerve:     the percent chance that it takes an opening to test a plant by dashing
+// hope:      the same, for a test by paying
+// absence:   how many days it stays away from a plant before it wonders if that has changed
+pub table Character | title: Str | cost: Size | foresight: Size | doubt: Size | nerve: Int
+    | hope: Int | absence: Int {
+  pip   | "Pip"   | 1 | 3 | 1 | 35 | 40 | 4
+  tansy | "Tansy" | 1 | 8 | 2 | 30 | 50 | 6
+  burr  | "Burr"  | 3 | 6 | 0 | 20 | 50 | 6
+  moss  | "Moss"  | 1 | 6 | 1 | 10 | 80 | 7
+}
+
+// A test is a reply that goes against the shrew's own theory, to see if another one is right.
+pub data Entry { plant: PlantId, visit: Visit, is_test: Bool }
+
+pub type Shrew { pub readonly character: Character, pub readonly diary: List<Entry> = [] }
+
+pub fn Shrew.new(character: Character) -> Shrew { Shrew { character } }
+
+pub fn Shrew.record(self, plant: PlantId) -> List<Visit> {
+  claim result == @diary.filter(entry => entry.plant == plant).map(entry => entry.visit)
+
+  @diary.filter(entry => entry.plant == plant).map(entry => entry.visit)
+}
+
+pub fn Shrew.theory(self, plant: PlantId) -> Habit {
+  claim is_best_fit(result, @record(plant))
+
+  best_fit(@record(plant))
+}
+
+// A plant that the shrew has never seen, or not for a while, comes before its plan.
+pub fn Shrew.choose_plant(self, days_left: DaysLeft, edit rng: Rng) -> PlantId {
+  var choices = List<PlantId>()
+  for plant in 0..plant_count {
+    if @is_curious_about(plant) { choices.push(plant) }
+  }
+
+  if choices.is_empty() {
+    var planner = Planner(@beliefs(), @character.cost)
+    choices = planner.best_plants(@horizon(days_left)).map(plant => PlantId(plant))
+  }
+
+  rng.choice(choices) else panic("some plant is the best")
+}
+
+// Takes the offer, decides whether to pay for it, and remembers the visit.
+pub fn Shrew.drink(
+  edit self,
+  plant: PlantId,
+  offer: Offer,
+  days_left: DaysLeft,
+  edit rng: Rng,
+) -> Entry {
+  claim result.plant == plant and result.visit.offer == offer
+  claim @diary == old @diary + [result] and @character == old @character
+
+  // A reply has no bearing on how well a model predicted the offer before it, so any will do here.
+  seen = @record(plant) + [Visit { offer, reply: :dash }]
+  planned = @reply_believing(best_fit(seen), plant, days_left)
+
+  urge = match planned {
+    :pay => @character.nerve
+    :dash => @character.hope
+  }
+
+  is_test = rng.below(100) < urge
+    and plausible(seen, @character.doubt)
+      .any(rival => @reply_believing(rival, plant, days_left) != planned)
+
+  reply = if is_test { opposite(planned) } else { planned }
+  entry = Entry { plant, visit: Visit { offer, reply }, is_test }
+  @diary.push(entry)
+  entry
+}
+
+fn Shrew.is_curious_about(self, plant: PlantId) -> Bool {
+  not @diary.last_items(@character.absence).any(entry => entry.plant == plant)
+}
+
+fn Shrew.horizon(self, days_left: DaysLeft) -> Size { min(@character.foresight, days_left) }
+
+fn Shrew.belief(self, plant: PlantId, take habit: Habit) -> Belief {
+  state = habit.state_after(@record(plant))
+  Belief { habit, state }
+}
+
+fn Shrew.beliefs(self) -> List<Belief> {
+  List.filled_by(plant_count, plant => @belief(plant, @theory(plant)))
+}
+
+// The best reply at a plant if it has this habit, and the shrew's theories of the others hold.
+fn Shrew.reply_believing(self, habit: Habit, plant: PlantId, days_left: DaysLeft) -> Reply {
+  var beliefs = @beliefs()
+  beliefs[plant] = @belief(plant, habit)
+  var planner = Planner(beliefs, @character.cost)
+  planner.best_reply(plant, @horizon(days_left))
+}
+
+fn opposite(reply: Reply) -> Reply {
+  if reply == :pay { :dash } else { :pay }
+}
