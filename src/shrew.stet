@@ -33,8 +33,6 @@ pub type Shrew { pub readonly character: Character, pub readonly diary: List<Ent
 pub fn Shrew.new(character: Character) -> Shrew { Shrew { character } }
 
 pub fn Shrew.record(self, plant: PlantId) -> List<Visit> {
-  claim result == @diary.filter(entry => entry.plant == plant).map(entry => entry.visit)
-
   @diary.filter(entry => entry.plant == plant).map(entry => entry.visit)
 }
 
@@ -69,6 +67,12 @@ pub fn Shrew.drink(
 ) -> Entry {
   claim result.plant == plant and result.visit.offer == offer
   claim @diary == old @diary + [result] and @character == old @character
+
+  // The visit goes on this plant's record, and on no other's.
+  claim every id in 0..plant_count {
+    @record(id)
+      == if id == plant { (old self).record(id) + [result.visit] } else { (old self).record(id) }
+  }
 
   // A reply has no bearing on how well a model predicted the offer before it, so any will do here.
   seen = @record(plant) + [Visit { offer, reply: :dash }]

@@ -1,0 +1,125 @@
+// One season on the ridge: three plants, four shrews, and a visit by each shrew on each day.
+import random { Rng }
+import ./habit { Habit, Offer, Pattern }
+import ./plant { Plant }
+import ./shrew { Character, DaysLeft, Entry, PlantId, Shrew, plant_count }
+
+pub const season_days = 20
+pub const player: PlantId = 0
+
+const shrew_count = 4
+pub type ShrewId = Int where 0 <= it < shrew_count
+
+// One neighbor is a shrewd trader, so that there's a race. The other has a flaw for shrews to find.
+const shrewd_patterns: List<Pattern> = [
+  :tit_for_tat(2, 0),
+  :tit_for_tat(3, 0),
+  :tit_for_tat(3, 1),
+  :judging(3, 2, 0),
+]
+
+const flawed_patterns: List<Pattern> = [
+  :steady(1),
+  :wary(2, 0),
+  :sulky(2, 0),
+  :patient(2, 0),
+  :slow_to_forgive(3, 0),
+  :two_strikes(3, 1),
+  :ladder(2, 1, 0),
+]
+
+pub data Trip { shrew: ShrewId, plant: PlantId }
+
+spec fn drunk_at(diary: [Entry], plant: PlantId) -> Int {
+  diary.sum(entry => if entry.plant == plant { entry.visit.offer } else { 0 })
+}
+
+spec fn paid_at(diary: [Entry], plant: PlantId) -> Int {
+  diary.count(entry => entry.plant == plant and entry.visit.reply == :pay)
+}
+
+// `day` is 0 until the first dawn.
+pub type Season {
+  pub readonly day: Size = 0,
+  pub readonly plants: [Plant; plant_count],
+  pub readonly shrews: [Shrew; shrew_count],
+  neighbor_habits: List<Habit>,
+  rng: Rng,
+}
+  // The shrews drank just what each plant poured, and it has just the droppings that they paid.
+  claim every plant in 0..plant_count {
+    @plants[plant].poured == @shrews.sum(shrew => drunk_at(shrew.diary, plant))
+      and @plants[plant].droppings == @shrews.sum(shrew => paid_at(shrew.diary, plant))
+  }
+
+pub fn Season.new(seed: u64) -> Season {
+  var rng = random.new(seed)
+  var patterns = rng.sample(shrewd_patterns, 1) + rng.sample(flawed_patterns, 1)
+  rng.shuffle(edit patterns)
+  Season {
+    plants: [Plant(); plant_count],
+    shrews: [Shrew(:pip), Shrew(:tansy), Shrew(:burr), Shrew(:moss)],
+    neighbor_habits: patterns.map(pattern => Habit(pattern)),
+    rng,
+  }
+}
+
+pub fn Season.is_over(self) -> Bool { @day == season_days }
+
+// Starts the next day, and returns its trips in the order that they happen. Serve each one once.
+pub fn Season.dawn(edit self) -> List<Trip> {
+  require not @is_over()
+  claim @shrews == old @shrews
+
+  @day += 1
+  for edit plant in @plants { plant.brew() }
+
+  days_left = @days_left()
+  var trips = List<Trip>()
+  for id, shrew in @shrews {
+    trips.push(Trip { shrew: id, plant: shrew.choose_plant(days_left, edit @rng) })
+  }
+
+  @rng.shuffle(edit trips)
+  trips
+}
+
+pub fn Season.neighbor_habit(self, plant: PlantId) -> Habit {
+  require plant != player
+
+  @neighbor_habits[plant - 1]
+}
+
+// A neighbor follows its habit with each shrew separately, as far as its nectar goes.
+pub fn Season.neighbor_offer(self, trip: Trip) -> Offer {
+  require trip.plant != player
+  claim result <= @plants[trip.plant].nectar
+
+  wanted = @neighbor_habit(trip.plant).next_offer(@shrews[trip.shrew].record(trip.plant))
+  min(wanted, @plants[trip.plant].largest_offer())
+}
+
+pub fn Season.serve(edit self, trip: Trip, offer: Offer) -> Entry {
+  // An offer is refused just if the plant can't afford it, and then nothing happens.
+  claim fails == (offer > old @plants[trip.plant].nectar)
+  claim if fails { identical(self, old self) }
+
+  // The visitor remembers the visit as it happened, and no other shrew hears of it.
+  claim if succeeds {
+    result.plant == trip.plant
+      and result.visit.offer == offer
+      and @shrews[trip.shrew].diary == old @shrews[trip.shrew].diary + [result]
+  }
+
+  claim every other in 0..shrew_count {
+    if other != trip.shrew { @shrews[other] == old @shrews[other] }
+  }
+
+  days_left = @days_left()
+  @plants[trip.plant].pour(offer)
+  entry = @shrews[trip.shrew].drink(trip.plant, offer, days_left, edit @rng)
+  if entry.visit.reply == :pay { @plants[trip.plant].catch_dropping() }
+  entry
+}
+
+fn Season.days_left(self) -> DaysLeft { season_days - @day + 1 }

@@ -1,0 +1,66 @@
+import ./plant { NotEnoughNectar }
+
+// Plays a whole season. The player's offers are cut down to what it has.
+fn play(seed: u64, strategy: fn(Season, Trip) -> Offer) -> Season {
+  var season = Season(seed)
+  while not season.is_over() {
+    for trip in season.dawn() {
+      offer = if trip.plant == player {
+        min(strategy(season, trip), season.plants[player].largest_offer())
+      } else {
+        season.neighbor_offer(trip)
+      }
+
+      _ = season.serve(trip, offer)
+    }
+  }
+
+  season
+}
+
+fn play_as(seed: u64, pattern: Pattern) -> Season {
+  play(seed, (season, trip) => Habit(pattern).next_offer(season.shrews[trip.shrew].record(player)))
+}
+
+test "every shrew makes one visit a day" {
+  season = play_as(1, :tit_for_tat(2, 0))
+  expect season.day == 20
+  expect season.shrews.all(shrew => shrew.diary.size == 20)
+}
+
+test "a seed repeats its season, and another seed doesn't" {
+  expect play_as(1, :patient(3, 1)).shrews == play_as(1, :patient(3, 1)).shrews
+  expect play_as(1, :patient(3, 1)).shrews != play_as(2, :patient(3, 1)).shrews
+}
+
+test "shrews at one pitcher on one day share its nectar" {
+  var season = Season(1)
+  _ = season.dawn()
+  _ = season.serve(Trip { shrew: 0, plant: player }, 3)
+  expect season.serve(Trip { shrew: 1, plant: player }, 3) fails NotEnoughNectar {}
+  expect season.shrews[1].diary.is_empty()
+  expect season.serve(Trip { shrew: 1, plant: player }, 2).visit.offer == 2
+}
+
+test "a neighbor that runs low gives what's left" {
+  var season = Season { ..Season(1), neighbor_habits: [Habit(:steady(3)), Habit(:steady(3))] }
+  _ = season.dawn()
+  offers = List.filled_by(3, shrew => {
+    trip = Trip { shrew, plant: 1 }
+    season.serve(trip, season.neighbor_offer(trip)).visit.offer
+  })
+
+  expect offers == [3, 2, 0]
+}
+
+// The game would be dull if doing nothing, or doing the same for everyone, were the way to win.
+test "rewarding payment grows a plant more than hoarding, lavishing or holding grudges" {
+  other: Pattern = each(:steady(0), :steady(3), :grudging(3, 0))
+  var lead = 0
+  for seed in 0..6 {
+    lead += play_as(u64(seed), :tit_for_tat(3, 1)).plants[player].growth()
+    lead -= play_as(u64(seed), other).plants[player].growth()
+  }
+
+  expect lead > 0
+}
