@@ -1,0 +1,77 @@
+// Plays a season with the person at the terminal, a line at a time.
+import io
+import ./habit { Offer }
+import ./narration
+import ./plant { NotEnoughNectar }
+import ./report
+import ./season { Season, Trip, player }
+
+type Command = offer(Offer) | help | quit
+
+fn parse_command(line: [u8]) -> Command? {
+  word = (try line.utf8()).trim().lower_ascii()
+  match word {
+    "help" | "h" | "?" => :help
+    "quit" | "q" => :quit
+    else => :offer(try Offer.of(try word.parse_digits(10)))
+  }
+}
+
+pub fn play(seed: u64) {
+  var season = Season(seed), input = io.stdin()
+  Console.print(narration.opening(seed))
+  play_days(edit season, edit input)
+  for line in report.lines(season) { Console.print(line) }
+}
+
+// Returns when the season is over, or the player leaves.
+fn play_days(edit season: Season, edit input: io.Reader) {
+  while not season.is_over() {
+    trips = season.dawn()
+    Console.print("")
+    Console.print(narration.morning(season))
+    for trip in trips {
+      if trip.plant != player {
+        visit_neighbor(edit season, trip)
+      } else if host(edit season, trip, edit input) == :left {
+        return
+      }
+    }
+
+    if trips.all(trip => trip.plant != player) { Console.print(narration.lonely_day) }
+  }
+}
+
+fn visit_neighbor(edit season: Season, trip: Trip) {
+  entry = season.serve(trip, season.neighbor_offer(trip)) catch NotEnoughNectar {} {
+    panic("a neighbor offers no more than it has")
+  }
+
+  Console.print(narration.elsewhere(season.shrews[trip.shrew], entry))
+}
+
+type Hosting = served | left
+
+// Asks until the player makes an offer that the plant can afford, or leaves.
+fn host(edit season: Season, trip: Trip, edit input: io.Reader) -> Hosting {
+  visitor = copy season.shrews[trip.shrew]  // as it was before the visit
+  Console.print(narration.arrival(visitor))
+  loop {
+    Console.print(narration.prompt(season.plants[player]))
+    line = input.read_line() else return :left
+    match parse_command(line) {
+      none => Console.print(narration.not_understood)
+      some(:help) => Console.print(narration.rules())
+      some(:quit) => return :left
+      some(:offer(offer)) => {
+        entry = season.serve(trip, offer) catch NotEnoughNectar {} {
+          Console.print(narration.cannot_afford)
+          continue
+        }
+
+        Console.print(narration.departure(visitor, entry.visit))
+        return :served
+      }
+    }
+  }
+}

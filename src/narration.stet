@@ -1,0 +1,104 @@
+// What the player is told during the season.
+import ./habit { Offer, Visit, max_offer }
+import ./plant { Plant, capacity, drops_per_day, mm_per_dropping }
+import ./season { Season, player, season_days }
+import ./shrew { Character, Entry, PlantId, Shrew }
+
+pub const lonely_day = "  Nobody comes to your pitcher today."
+pub const cannot_afford = "    You don't have that much nectar."
+pub const not_understood = "    Type a number from 0 to {max_offer}, or help, or quit."
+
+pub table plant_name(plant: PlantId) -> Str {
+  0    => "You"
+  1    => "Rajah"
+  else => "Lowii"
+}
+
+data Manner { sketch: Str, paying: Str, dashing: Str }
+
+table manner(character: Character) -> Manner {
+  :pip   => Manner { sketch: "young and hasty", paying: "squats", dashing: "bolts" }
+  :tansy => Manner { sketch: "a born schemer", paying: "deigns to sit", dashing: "slinks off" }
+  :burr  => Manner { sketch: "terrified of eagles", paying: "dares to sit", dashing: "flees" }
+  :moss  => Manner { sketch: "old and trusting", paying: "settles down", dashing: "ambles off" }
+}
+
+pub fn drops(count: Int) -> Text { count.with_noun("drop", "drops") }
+
+pub fn opening(seed: u64) -> Text {
+  """
+    NECTAR FOR DROPPINGS (season {seed})
+
+    You are a pitcher plant on a ridge too cold for insects. Four tree shrews live
+    here. They want your nectar, you need their droppings, and they are studying you.
+
+    {rules()}
+    """
+}
+
+pub fn rules() -> Text {
+  """
+    - Outgrow your neighbors, {plant_name(1)} and {plant_name(2)}, in {season_days} days.
+    - Offer each visitor 0 to {max_offer} drops. It drinks, and then pays or dashes off.
+    - A dropping grows you {mm_per_dropping} mm. But eagles hunt here, so a shrew hates to sit, and
+      pays when it thinks that this will get it more nectar later.
+    - You brew {drops_per_day} drops a day and hold {capacity}. Each drop that won't fit grows you 1 mm.
+    - Shrews don't gossip. Each knows only how you have treated it.
+    - In a record, 2+ means that it drank 2 and paid, and 2- that it dashed.
+    - Type help to see this again, or quit to end the season early.
+    """
+}
+
+pub fn morning(season: Season) -> Text {
+  growths = season.plants.map(plant => plant.growth())
+  standings = List.filled_by(growths.size, id => "{plant_name(id)} {growths[id]} mm").join(", ")
+  "Day {season.day} of {season_days}. {standings}."
+}
+
+pub fn elsewhere(shrew: Shrew, entry: Entry) -> Text {
+  reply = match entry.visit.reply {
+    :pay => "pays"
+    :dash => "dashes"
+  }
+
+  "  {shrew.character.title} gets {drops(entry.visit.offer)} from {plant_name(entry.plant)}, and {reply}."
+}
+
+pub fn shorthand(visit: Visit) -> Text {
+  "{visit.offer}{match visit.reply { :pay => "+"; :dash => "-" }}"
+}
+
+pub fn arrival(shrew: Shrew) -> Text {
+  record = shrew.record(player)
+  name = shrew.character.title
+  if record.is_empty() {
+    return "* {name}, {manner(shrew.character).sketch}, finds your pitcher."
+  }
+
+  "* {name} is back. Record: {record.map(visit => shorthand(visit)).join(" ")}"
+}
+
+pub fn prompt(plant: Plant) -> Text {
+  choices = if plant.nectar == 0 { "only 0" } else { "0-{plant.largest_offer()}" }
+  "    You have {drops(plant.nectar)}. Your offer? ({choices})"
+}
+
+// `shrew` is the visitor before it saw the offer.
+pub fn departure(shrew: Shrew, visit: Visit) -> Text {
+  drink = if visit.offer == 0 { "licks a dry lid" } else { "laps up {drops(visit.offer)}" }
+  exit = match visit.reply {
+    :pay => "{manner(shrew.character).paying}. A dropping! +{mm_per_dropping} mm"
+    :dash => "{manner(shrew.character).dashing}. No dropping."
+  }
+
+  "    {shrew.character.title} {drink}{surprise(shrew, visit.offer)} and {exit}"
+}
+
+// A shrew can't hide it when its theory is wrong, which is the player's one clue to that theory.
+fn surprise(shrew: Shrew, offer: Offer) -> Str {
+  record = shrew.record(player)
+  expected = shrew.theory(player).next_offer(record)
+  if record.is_empty() or offer == expected { return "" }
+
+  if offer > expected { ", looks delighted," } else { ", looks put out," }
+}
