@@ -109,3 +109,35 @@ test "a season that's drawn by chance can be replayed by its number" with scenar
     expect run_command("--seed soon").exit_code == 2
   })
 }
+
+type Typed = Int where 0 <= it <= 3
+
+test "the report agrees with what the player saw happen" (seed: u8, offers: [Typed; 6])
+    with scenarios {
+  with_tool(() => {
+    input = (offers.map(offer => "{offer}\n").join("") + "0\n").repeat(80)
+    lines = run_command("--seed {seed}", input: input).stdout.lines()
+    var droppings = 0, poured = 0
+    for name in ["Pip", "Tansy", "Burr", "Moss"] {
+      var record = "  Record    "
+      for line in lines {
+        told = line.strip_prefix("    {name} ") else continue
+        drunk = if told.strip_prefix("laps up ") is some(rest) { Int(rest[0] - '0') } else { 0 }
+        paid = told.contains("A dropping!")
+        record.add(" {drunk}{if paid { "+" } else { "-" }}")
+        poured += drunk
+        if paid { droppings += 1 }
+      }
+
+      heading = lines.find_where(line => line.starts_with("{name} thinks")) else panic("no theory")
+      expect lines[heading..].first_where(line => line.starts_with("  Record")) == record
+    }
+
+    row = lines.first_where(line => line.starts_with("You   ")) else panic("no table")
+    [_, _, given, gained, spare, growth, _] = row.words().list() else panic("a short row")
+    expect given == "{poured}" and gained == "{droppings}"
+    leaves = spare.to_int() else panic("not a number")
+    expect growth == "{6 * droppings + leaves}"
+    expect 0 <= 20 * 5 - poured - leaves <= 9
+  })
+}

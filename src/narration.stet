@@ -30,7 +30,7 @@ pub fn opening(seed: u64) -> Text {
     NECTAR FOR DROPPINGS (season {seed})
 
     You are a pitcher plant on a ridge too cold for insects. Four tree shrews live
-    here. They want your nectar, you need their droppings, and they are studying you.
+    here. They want your nectar, you need their droppings, and they take notes.
 
     {rules()}
     """

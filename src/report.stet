@@ -1,13 +1,85 @@
 // What the player is told at the season's end.
 import unicode
-import ./narration { plant_name }
+import ./habit { Habit }
+import ./narration { plant_name, shorthand }
+import ./portrait { description, diagram, label }
 import ./season { Season, player }
-import ./shrew { plant_count }
+import ./shrew { PlantId, Shrew, plant_count }
+import ./theory { mispredictions }
+
+const neighbors: [PlantId; 2] = [1, 2]
+const scheme_length = 6
 
 pub fn lines(season: Season) -> List<Text> {
   var lines: List<Text> = ["", "THE SEASON ENDS ON DAY {season.day}", ""]
+  for shrew in season.shrews { lines.append(opinion(shrew) + [""]) }
+
+  lines.push("What your neighbors really offered, while their nectar lasted:")
+  for id in neighbors { lines.push("  {summary(id, season.neighbor_habit(id))}") }
+
+  lines.push("")
   for line in growth_table(season).lines() { lines.push(line) }
   lines + ["", verdict(season.plants.map(plant => plant.growth()))]
+}
+
+fn summary(plant: PlantId, habit: Habit) -> Text {
+  "{plant_name(plant)} is {label(habit.pattern)}: {description(habit.pattern)}."
+}
+
+fn opinion(shrew: Shrew) -> List<Text> {
+  name = shrew.character.title
+  if shrew.record(player).is_empty() { return ["{name} never drank from you, and has no theory."] }
+
+  adopted = shrew.theory(player)
+  var lines: List<Text> = [
+    "{name} thinks you are {label(adopted.pattern).upper_ascii()}.",
+    "  Theory     {description(adopted.pattern)}",
+  ]
+  for line in diagram(adopted) { lines.push("               {line}") }
+
+  lines.append(evidence(shrew, adopted))
+  scheme = shrew.scheme(player, scheme_length).map(visit => shorthand(visit)).join(" ")
+  lines + [tests(shrew), "  Scheme     {scheme}  (if it had only you)", comparison(shrew)]
+}
+
+// The record, above what the theory says that each offer should have been.
+fn evidence(shrew: Shrew, adopted: Habit) -> List<Text> {
+  record = shrew.record(player)
+  predictions = List.filled_by(record.size, at => {
+    predicted = adopted.next_offer(record[..at])
+    "{predicted}{if predicted == record[at].offer { " " } else { "!" }}"
+  })
+
+  [
+    "  Record     {record.map(visit => shorthand(visit)).join(" ")}",
+    "  Predicted  {predictions.join(" ")}  ({mispredictions(adopted, record)} wrong)",
+  ]
+}
+
+fn tests(shrew: Shrew) -> Text {
+  trials = shrew.diary.filter(entry => entry.plant == player and entry.is_test)
+  dashes = trials.count(entry => entry.visit.reply == :dash)
+  payments = trials.size - dashes
+
+  var parts = List<Text>()
+  if dashes > 0 {
+    parts.push("{dashes.with_noun("dash", "dashes")} to test your patience")
+  }
+
+  if payments > 0 {
+    parts.push("{payments.with_noun("dropping", "droppings")} to test your gratitude")
+  }
+
+  "  Tests      {if parts.is_empty() { "none" } else { parts.join(", ") }}"
+}
+
+fn comparison(shrew: Shrew) -> Text {
+  views = neighbors.map(id => {
+    view = if shrew.record(id).is_empty() { "a stranger" } else { label(shrew.theory(id).pattern) }
+    "{plant_name(id)} is {view}"
+  })
+
+  "  Neighbors  {views.join(", and ")}"
 }
 
 fn growth_table(season: Season) -> Text {

@@ -93,6 +93,19 @@ pub fn Shrew.drink(
   entry
 }
 
+// The next visits that the shrew would expect, if this were the only plant and time never ran out.
+pub fn Shrew.scheme(self, plant: PlantId, length: Size) -> List<Visit> {
+  var belief = @belief(plant, @theory(plant)), visits = List<Visit>()
+  for _ in 0..length {
+    var planner = Planner([copy belief], @character.cost)
+    reply = planner.best_reply(0, @character.foresight)
+    visits.push(Visit { offer: belief.offer(), reply })
+    belief.state = belief.habit.states[belief.state].next(reply)
+  }
+
+  visits
+}
+
 fn Shrew.is_curious_about(self, plant: PlantId) -> Bool {
   not @diary.last_items(@character.absence).any(entry => entry.plant == plant)
 }

@@ -74,3 +74,9 @@ test "nobody pays on the last day" {
   entries = answers(shrew_after(each(Character.all), "3d 0p 3p"), 3, 1)
   expect entries.all(entry => entry.visit.reply == :dash)
 }
+
+test "a shrew's scheme takes all that its theory lets it get away with" {
+  expect shrew_after(:tansy, "2d 2d").scheme(0, 4) == record("2d 2d 2d 2d")
+  expect shrew_after(:tansy, "3d 0p 3d").scheme(0, 4) == record("0p 3p 3p 3p")
+  expect shrew_after(:tansy, "3d 3p 3d 3d 0p 3p").scheme(0, 4) == record("3d 3p 3d 3p")
+}
