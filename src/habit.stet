@@ -99,12 +99,13 @@ pub fn Habit.state_after(self, visits: [Visit]) -> Size {
 pub fn Habit.next_offer(self, visits: [Visit]) -> Offer { @states[@state_after(visits)].offer }
 
 // Every model that a shrew considers. Of two that fit equally well and have as many states, it
-// adopts the earlier.
+// adopts the earlier. The stingiest comes first, or a shrew would count on free nectar from every
+// plant that it hasn't met, and never pay at a first meeting.
 pub const candidates: List<Habit> = all_patterns().map(pattern => Habit(pattern))
 
 fn all_patterns() -> List<Pattern> {
   var patterns = List<Pattern>()
-  for high in reverse 0..max_offer + 1 {
+  for high in 0..=max_offer {
     patterns.push(:steady(high))
     for low in 0..high {
       patterns.append([

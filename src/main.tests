@@ -18,7 +18,7 @@ fn ending(transcript: Str) -> Text {
 test "the first days of a season" with scenarios {
   with_tool(() => {
     expect transcript("3\n3\n3\n").contains("""
-      Day 2 of 20. You 0 mm, Rajah 1 mm, Lowii 1 mm.
+      Day 2 of 20. You 6 mm, Rajah 1 mm, Lowii 1 mm.
         Tansy gets 3 drops from Rajah, and dashes.
       * Burr, terrified of eagles, finds your pitcher.
           You have 7 drops. Your offer? (0-3)
@@ -42,11 +42,11 @@ test "the report counts what was given and gained" with scenarios {
   with_tool(() => {
     expect ending(transcript("3\n3\n3\n3\n0\n2\n2\n2\n0\n0\n3\n")).contains("""
              visits  drops given  droppings  spare drops  growth
-      You        11           21          4            5   29 mm
-      Rajah       9           17          1           10   16 mm
-      Lowii       5            0          0           26   26 mm
+      You        11           21          5           20   50 mm
+      Rajah      19           39          9            9   63 mm
+      Lowii       7            0          2           41   53 mm
 
-      You grew 29 mm. You are the tallest pitcher on the ridge!
+      You grew 50 mm. You are in the shade of both your neighbors.
       """)
   })
 }

@@ -80,3 +80,8 @@ test "a shrew's scheme takes all that its theory lets it get away with" {
   expect shrew_after(:tansy, "3d 0p 3d").scheme(0, 4) == record("0p 3p 3p 3p")
   expect shrew_after(:tansy, "3d 3p 3d 3d 0p 3p").scheme(0, 4) == record("3d 3p 3d 3p")
 }
+
+test "a shrew sometimes pays at its very first meeting" {
+  entries = answers(Shrew(each(Character.all)), 3, 20)
+  expect 25 <= entries.count(entry => entry.visit.reply == :pay) <= 90
+}

@@ -9,7 +9,7 @@ test "an offer is judged by the replies before it" {
 }
 
 test "the simpler model wins a tie" {
-  expect best_fit([]).pattern == :steady(3)
+  expect best_fit([]).pattern == :steady(0)
   expect best_fit(record("2p 2p 2p")).pattern == :steady(2)
   expect best_fit(record("2p 2d 0p")).pattern == :tit_for_tat(2, 0)
 }
