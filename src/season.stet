@@ -53,6 +53,8 @@ pub type Season {
   }
 
 pub fn Season.new(seed: u64) -> Season {
+  claim every shrew in result.shrews { shrew.diary.is_empty() }
+
   var rng = random.new(seed)
   var patterns = rng.sample(shrewd_patterns, 1) + rng.sample(flawed_patterns, 1)
   rng.shuffle(edit patterns)
@@ -69,7 +71,7 @@ pub fn Season.is_over(self) -> Bool { @day == season_days }
 // Starts the next day, and returns its trips in the order that they happen. Serve each one once.
 pub fn Season.dawn(edit self) -> List<Trip> {
   require not @is_over()
-  claim @shrews == old @shrews
+  claim @shrews == old @shrews  // Shrews learn nothing overnight.
 
   @day += 1
   for edit plant in @plants { plant.brew() }

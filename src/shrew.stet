@@ -33,6 +33,8 @@ pub type Shrew { pub readonly character: Character, pub readonly diary: List<Ent
 pub fn Shrew.new(character: Character) -> Shrew { Shrew { character } }
 
 pub fn Shrew.record(self, plant: PlantId) -> List<Visit> {
+  claim if @diary.is_empty() { result.is_empty() }
+
   @diary.filter(entry => entry.plant == plant).map(entry => entry.visit)
 }
 
