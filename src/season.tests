@@ -64,3 +64,14 @@ test "rewarding payment grows a plant more than hoarding, lavishing or holding g
 
   expect lead > 0
 }
+
+test "a neighbor punishes only the shrew that cheated it" {
+  var season = Season { ..Season(1), neighbor_habits: [Habit(:steady(1)), Habit(:grudging(2, 0))] }
+  for _ in 0..20 { _ = season.dawn() }
+
+  // Nobody pays on the last day.
+  expect season.serve(Trip { shrew: 0, plant: 2 }, 2).visit.reply == :dash
+  expect season.neighbor_offer(Trip { shrew: 0, plant: 2 }) == 0
+  expect season.neighbor_offer(Trip { shrew: 1, plant: 2 }) == 2
+  expect season.neighbor_offer(Trip { shrew: 0, plant: 1 }) == 1
+}

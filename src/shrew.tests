@@ -85,3 +85,37 @@ test "a shrew sometimes pays at its very first meeting" {
   entries = answers(Shrew(each(Character.all)), 3, 20)
   expect 25 <= entries.count(entry => entry.visit.reply == :pay) <= 90
 }
+
+// A planner for the shrew's present theories, with each plant as the given shrew's visits left it.
+fn planner_for(theorist: Shrew, visitor: Shrew) -> Planner {
+  beliefs = List.filled_by(3, plant => {
+    habit = theorist.theory(plant)
+    Belief { state: habit.state_after(visitor.record(plant)), habit }
+  })
+
+  Planner(beliefs, theorist.character.cost)
+}
+
+test "whatever it's offered, a shrew follows its best plan unless it's exploring or testing" (
+  character: Character,
+  offers: [Offer; 20],
+  seed: u8,
+) {
+  var shrew = Shrew(character), rng = random.new(seed), last_seen = [-99; 3]
+  for day, offer in offers {
+    before = copy shrew
+    horizon = min(character.foresight, 20 - day)
+    plant = shrew.choose_plant(20 - day, edit rng)
+    if last_seen.any(seen => day - seen > character.absence) {
+      expect day - last_seen[plant] > character.absence
+    } else {
+      var setting_out = planner_for(before, before)
+      expect setting_out.best_plants(horizon).has(plant)
+    }
+
+    entry = shrew.drink(plant, offer, 20 - day, edit rng)
+    var on_the_rim = planner_for(shrew, before)
+    expect (entry.visit.reply == on_the_rim.best_reply(plant, horizon)) == not entry.is_test
+    last_seen[plant] = day
+  }
+}
