@@ -15,3 +15,21 @@
 5. My growth is exactly what my droppings and my spare nectar earned.
 6. A typo, or an offer that I can't afford, costs me nothing.
 7. The same seed and the same offers give the same season.
+
+## Other rules
+- Each plant brews 5 drops at dawn and holds 9. A dropping is 6 mm of growth, and a drop that
+  doesn't fit is 1 mm. Nectar that's still in the pitcher at the end is worth nothing.
+- There are four shrews, and each visits one plant a day, in a random order.
+- A shrew sees the offer, and updates its theory, before it decides whether to pay. It may pay for
+  an offer of 0, to get back in favor. If paying gains it nothing, it dashes, unless it's testing.
+- Shrews differ in what paying costs them, how far they plan, and how often they test and explore.
+  They know when the season ends, so nobody pays on the last day.
+- A shrew tries every plant first, and goes back to one that it has stayed away from for 4 to 7
+  days. It expects nothing from a plant that it hasn't met.
+- A shrew tests a plant, by going against its own plan, only if a model that fits nearly as well
+  would have it do so.
+- A shrew can't tell an empty pitcher from a punishment. It records what it was given.
+- A shrew looks delighted or put out when an offer is above or below what its theory predicted.
+- The seed gives one neighbor a shrewd habit and the other a flawed one. They treat each shrew
+  separately, give what's left when they run low, and are revealed at the end.
+- `quit`, or the end of the input, ends the season there, prints the report and exits with 0.
