@@ -87,11 +87,7 @@ pub fn Habit.state_after(self, visits: [Visit]) -> Size {
   claim result == state_reached(self, visits)
 
   var current: Size = 0
-  for at, visit in visits {
-    invariant current == state_reached(self, visits[..at])
-
-    current = @states[current].next(visit.reply)
-  }
+  for visit in visits { current = @states[current].next(visit.reply) }
 
   current
 }

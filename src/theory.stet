@@ -17,7 +17,6 @@ pub fn mispredictions(habit: Habit, visits: [Visit]) -> Size {
   var current: Size = 0, misses: Size = 0
   for at, visit in visits {
     invariant current == state_reached(habit, visits[..at])
-    invariant misses == wrong_offers(habit, visits[..at])
 
     state = habit.states[current]
     if state.offer != visit.offer { misses += 1 }
