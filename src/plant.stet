@@ -48,4 +48,8 @@ pub fn Plant.pour(edit self, offer: Offer) {
 pub fn Plant.catch_dropping(edit self) { @droppings += 1 }
 
 // In millimeters. A spare drop is worth one.
-pub fn Plant.growth(self) -> Int { @droppings * mm_per_dropping + @spare }
+pub fn Plant.growth(self) -> Int {
+  claim result == 6 * @droppings + @spare
+
+  @droppings * mm_per_dropping + @spare
+}

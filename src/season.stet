@@ -46,13 +46,27 @@ pub type Season {
   neighbor_habits: List<Habit>,
   rng: Rng,
 }
+  claim @day <= season_days
+  // Each plant has brewed once for each day, no more and no less.
+  claim every plant in @plants { plant.days == @day }
   // The shrews drank just what each plant poured, and it has just the droppings that they paid.
   claim every plant in 0..plant_count {
     @plants[plant].poured == @shrews.sum(shrew => drunk_at(shrew.diary, plant))
       and @plants[plant].droppings == @shrews.sum(shrew => paid_at(shrew.diary, plant))
   }
 
+// Growth as the shrews' diaries would have it: 6 mm for each dropping that they paid, and 1 mm for
+// each of the 5 drops a day that they didn't drink and that isn't in the pitcher.
+pub proof fn growth_is_earned(season: Season, plant: PlantId) {
+  claim season.plants[plant].growth()
+    == 6 * season.shrews.sum(shrew => paid_at(shrew.diary, plant))
+      + 5 * season.day
+      - season.shrews.sum(shrew => drunk_at(shrew.diary, plant))
+      - season.plants[plant].nectar
+}
+
 pub fn Season.new(seed: u64) -> Season {
+  claim result.day == 0
   claim every shrew in result.shrews { shrew.diary.is_empty() }
 
   var rng = random.new(seed)
@@ -71,7 +85,15 @@ pub fn Season.is_over(self) -> Bool { @day == season_days }
 // Starts the next day, and returns its trips in the order that they happen. Serve each one once.
 pub fn Season.dawn(edit self) -> List<Trip> {
   require not @is_over()
+  claim @day == old @day + 1
   claim @shrews == old @shrews  // Shrews learn nothing overnight.
+
+  // Each plant brews 5 drops. It keeps what fits in its 9, and grows by the rest.
+  claim every id in 0..plant_count {
+    @plants[id].nectar == min(old @plants[id].nectar + 5, 9)
+      and @plants[id].growth()
+        == (old @plants[id]).growth() + max(old @plants[id].nectar + 5 - 9, 0)
+  }
 
   @day += 1
   for edit plant in @plants { plant.brew() }
@@ -116,6 +138,19 @@ pub fn Season.serve(edit self, trip: Trip, offer: Offer) -> Entry {
   claim every other in 0..shrew_count {
     if other != trip.shrew { @shrews[other] == old @shrews[other] }
   }
+
+  // It costs the host just its offer, and grows it just by a dropping. Nothing else moves.
+  claim if succeeds {
+    @plants[trip.plant].nectar == old @plants[trip.plant].nectar - offer
+      and @plants[trip.plant].growth()
+        == (old @plants[trip.plant]).growth() + if result.visit.reply == :pay { 6 } else { 0 }
+  }
+
+  claim every other in 0..plant_count {
+    if other != trip.plant { @plants[other] == old @plants[other] }
+  }
+
+  claim @day == old @day
 
   days_left = @days_left()
   @plants[trip.plant].pour(offer)
