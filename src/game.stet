@@ -4,7 +4,7 @@ import ./habit { Offer }
 import ./narration
 import ./plant { NotEnoughNectar }
 import ./report
-import ./season { Season, Trip, player }
+import ./season { Season, Trip, has_visited_today, is_day_done, player, shrew_count }
 
 type Command = offer(Offer) | help | quit
 
@@ -26,11 +26,23 @@ pub fn play(seed: u64) {
 
 // Returns when the season is over, or the player leaves.
 fn play_days(edit season: Season, edit input: io.Reader) {
+  proved require is_day_done(season)
+
+  // Unless the player leaves, every day is played, and every shrew has its visit on each.
+  claim if succeeds and host never returned :left { season.is_over() and is_day_done(season) }
+
   while not season.is_over() {
+    invariant is_day_done(season)
+
     trips = season.dawn()
     Console.print("")
     Console.print(narration.morning(season))
-    for trip in trips {
+    for at, trip in trips {
+      invariant every shrew in 0..shrew_count {
+        season.shrews[shrew].diary.size
+          == season.day - 1 + trips[..at].count(done => done.shrew == shrew)
+      }
+
       if trip.plant != player {
         visit_neighbor(edit season, trip)
       } else if host(edit season, trip, edit input) == :left {
@@ -43,6 +55,8 @@ fn play_days(edit season: Season, edit input: io.Reader) {
 }
 
 fn visit_neighbor(edit season: Season, trip: Trip) {
+  proved require not has_visited_today(season, trip.shrew)
+
   entry = season.serve(trip, season.neighbor_offer(trip)) catch NotEnoughNectar {} {
     panic("a neighbor offers no more than it has")
   }
@@ -54,9 +68,13 @@ type Hosting = served | left
 
 // Asks until the player makes an offer that the plant can afford, or leaves.
 fn host(edit season: Season, trip: Trip, edit input: io.Reader) -> Hosting {
+  proved require not has_visited_today(season, trip.shrew)
+
   visitor = copy season.shrews[trip.shrew]  // as it was before the visit
   Console.print(narration.arrival(visitor))
   loop {
+    invariant identical(season, old season)
+
     Console.print(narration.prompt(season.plants[player]))
     line = input.read_line() else return :left
     match parse_command(line) {

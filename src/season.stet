@@ -7,7 +7,7 @@ import ./shrew { Character, DaysLeft, Entry, PlantId, Shrew, plant_count }
 pub const season_days = 20
 pub const player: PlantId = 0
 
-const shrew_count = 4
+pub const shrew_count = 4
 pub type ShrewId = Int where 0 <= it < shrew_count
 
 // One neighbor is a shrewd trader, so that there's a race. The other has a flaw for shrews to find.
@@ -49,6 +49,8 @@ pub type Season {
   claim @day <= season_days
   // Each plant has brewed once for each day, no more and no less.
   claim every plant in @plants { plant.days == @day }
+  // Each shrew has made one visit on each earlier day, and at most one today.
+  claim every shrew in @shrews { @day - 1 <= shrew.diary.size <= @day }
   // The shrews drank just what each plant poured, and it has just the droppings that they paid.
   claim every plant in 0..plant_count {
     @plants[plant].poured == @shrews.sum(shrew => drunk_at(shrew.diary, plant))
@@ -82,9 +84,19 @@ pub fn Season.new(seed: u64) -> Season {
 
 pub fn Season.is_over(self) -> Bool { @day == season_days }
 
-// Starts the next day, and returns its trips in the order that they happen. Serve each one once.
+pub spec fn has_visited_today(season: Season, shrew: ShrewId) -> Bool {
+  season.shrews[shrew].diary.size == season.day
+}
+
+pub spec fn is_day_done(season: Season) -> Bool {
+  every shrew in 0..shrew_count { has_visited_today(season, shrew) }
+}
+
+// Starts the next day, and returns its trips in the order that they happen.
 pub fn Season.dawn(edit self) -> List<Trip> {
   require not @is_over()
+  proved require is_day_done(self)
+  claim every shrew in 0..shrew_count { result.count(trip => trip.shrew == shrew) == 1 }
   claim @day == old @day + 1
   claim @shrews == old @shrews  // Shrews learn nothing overnight.
 
@@ -124,6 +136,8 @@ pub fn Season.neighbor_offer(self, trip: Trip) -> Offer {
 }
 
 pub fn Season.serve(edit self, trip: Trip, offer: Offer) -> Entry {
+  proved require not has_visited_today(self, trip.shrew)
+
   // An offer is refused just if the plant can't afford it, and then nothing happens.
   claim fails == (offer > old @plants[trip.plant].nectar)
   claim if fails { identical(self, old self) }

@@ -67,7 +67,11 @@ test "rewarding payment grows a plant more than hoarding, lavishing or holding g
 
 test "a neighbor punishes only the shrew that cheated it" {
   var season = Season { ..Season(1), neighbor_habits: [Habit(:steady(1)), Habit(:grudging(2, 0))] }
-  for _ in 0..20 { _ = season.dawn() }
+  for _ in 0..19 {
+    for trip in season.dawn() { _ = season.serve(Trip { ..trip, plant: player }, 0) }
+  }
+
+  _ = season.dawn()
 
   // Nobody pays on the last day.
   expect season.serve(Trip { shrew: 0, plant: 2 }, 2).visit.reply == :dash
