@@ -17,7 +17,8 @@ fn parse_command(line: [u8]) -> Command? {
   }
 }
 
-pub fn play(seed: u64) {
+// The seed and what's typed are all that a season depends on, so it has no clock and no chance.
+pub fn play(seed: u64) uses Console, Stdin, files.read {
   var season = Season(seed), input = io.stdin()
   Console.print(narration.opening(seed))
   play_days(edit season, edit input)
@@ -69,6 +70,15 @@ type Hosting = served | left
 // Asks until the player makes an offer that the plant can afford, or leaves.
 fn host(edit season: Season, trip: Trip, edit input: io.Reader) -> Hosting {
   proved require not has_visited_today(season, trip.shrew)
+
+  // The only offer that's ever poured is the one on the line that was just typed.
+  claim before Season.serve(_, served_trip, offer) {
+    served_trip == trip and last parse_command returned some(:offer(typed)) and typed == offer
+  }
+
+  // Typos, calls for help and refused offers leave no trace, however many there are.
+  claim before Season.serve(current, _, _) { identical(current, old season) }
+  claim if fails or result == :left { identical(season, old season) }
 
   visitor = copy season.shrews[trip.shrew]  // as it was before the visit
   Console.print(narration.arrival(visitor))

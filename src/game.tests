@@ -1,0 +1,33 @@
+test parse_command {
+  "0"      => :offer(0)
+  " 3\t"   => :offer(3)
+  "02"     => :offer(2)
+  "Help"   => :help
+  " QUIT " => :quit
+  "4"      => none
+  "256"    => none
+  "-0"     => none
+  "1.5"    => none
+  "2 2"    => none
+  "quite"  => none
+}
+
+// A slip of the finger mustn't pour nectar or end the season.
+test "no line of two bytes is taken for a command, unless it spells one" {
+  for first in 0..=255 {
+    for second in 0..=255 {
+      line = [u8(first), u8(second)]
+      expected: Command? = match line.trim() {
+        ['0'] | ['0', '0'] => :offer(0)
+        ['1'] | ['0', '1'] => :offer(1)
+        ['2'] | ['0', '2'] => :offer(2)
+        ['3'] | ['0', '3'] => :offer(3)
+        ['h' | 'H' | '?'] => :help
+        ['q' | 'Q'] => :quit
+        else => none
+      }
+
+      expect parse_command(line) == expected
+    }
+  }
+}
