@@ -96,3 +96,82 @@ pub spec fn is_best_start(beliefs: [Belief], cost: Int, plant: Int, visits: Int)
     plant_worth(beliefs, cost, other, visits) <= plant_worth(beliefs, cost, plant, visits)
   }
 }
+
+pub spec data Move { plant: Int, reply: Reply }
+
+// What a shrew gains by making these visits in order.
+pub spec fn run_gain(beliefs: [Belief], cost: Int, states: [Size], run: [Move]) -> Int {
+  move = run.first() else return 0
+  visit_gain(beliefs, cost, states, move.plant, move.reply)
+    + run_gain(beliefs, cost, states_after(beliefs, states, move.plant, move.reply), run[1..])
+}
+
+pub spec fn is_run(run: [Move], visits: Int, plants: Int) -> Bool {
+  run.size == visits and every move in run { 0 <= move.plant < plants }
+}
+
+// The search leaves nothing out: no run of visits gains more than it says.
+pub proof fn no_run_gains_more(beliefs: [Belief], cost: Int, states: [Size], run: [Move]) {
+  require is_run(run, run.size, states.size)
+  claim run_gain(beliefs, cost, states, run)
+    <= full_search(beliefs, cost, states, run.size, states.size)
+
+  if run.first() is some(move) {
+    no_run_gains_more(
+      beliefs,
+      cost,
+      states_after(beliefs, states, move.plant, move.reply),
+      run[1..],
+    )
+    tries_every_start(beliefs, cost, states, run.size, states.size, move)
+  }
+}
+
+proof fn tries_every_start(
+  beliefs: [Belief],
+  cost: Int,
+  states: [Size],
+  visits: Int,
+  plants: Int,
+  move: Move,
+) {
+  require visits >= 1, 0 <= move.plant < plants
+  decreases plants
+  claim search_after(beliefs, cost, states, move.plant, move.reply, visits)
+    <= full_search(beliefs, cost, states, visits, plants)
+
+  if move.plant < plants - 1 {
+    tries_every_start(beliefs, cost, states, visits, plants - 1, move)
+  }
+}
+
+// Nor does it promise too much: this run gains just what it says.
+pub spec fn best_run(
+  beliefs: [Belief],
+  cost: Int,
+  states: [Size],
+  visits: Int,
+  plants: Int,
+) -> [Move] {
+  decreases (visits, plants)
+  claim if visits >= 0 and 1 <= plants <= states.size { is_run(result, visits, states.size) }
+  claim if visits >= 0 and 1 <= plants <= states.size {
+    run_gain(beliefs, cost, states, result) == full_search(beliefs, cost, states, visits, plants)
+  }
+
+  if visits <= 0 or plants <= 0 { return [] }
+  most = full_search(beliefs, cost, states, visits, plants)
+  plant = plants - 1
+  if plant > 0 and full_search(beliefs, cost, states, visits, plant) == most {
+    return best_run(beliefs, cost, states, visits, plant)
+  }
+
+  reply: Reply = if search_after(beliefs, cost, states, plant, :pay, visits) == most {
+    :pay
+  } else {
+    :dash
+  }
+
+  next = states_after(beliefs, states, plant, reply)
+  [Move { plant, reply }] + best_run(beliefs, cost, next, visits - 1, states.size)
+}
