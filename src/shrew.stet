@@ -3,7 +3,7 @@
 import random { Rng }
 import ./habit { Habit, Offer, Reply, Visit }
 import ./plan { Belief, Planner }
-import ./theory { best_fit, is_best_fit, plausible }
+import ./theory { best_fit, is_best_fit, plausible, theory_of }
 
 pub const plant_count = 3
 pub type PlantId = Int where 0 <= it < plant_count
@@ -32,7 +32,12 @@ pub type Shrew { pub readonly character: Character, pub readonly diary: List<Ent
 
 pub fn Shrew.new(character: Character) -> Shrew { Shrew { character } }
 
+pub spec fn record_of(diary: [Entry], plant: Int) -> [Visit] {
+  diary.filter(entry => entry.plant == plant).map(entry => entry.visit)
+}
+
 pub fn Shrew.record(self, plant: PlantId) -> List<Visit> {
+  claim result == record_of(@diary, plant)
   claim if @diary.is_empty() { result.is_empty() }
 
   @diary.filter(entry => entry.plant == plant).map(entry => entry.visit)
@@ -40,6 +45,7 @@ pub fn Shrew.record(self, plant: PlantId) -> List<Visit> {
 
 pub fn Shrew.theory(self, plant: PlantId) -> Habit {
   claim is_best_fit(result, @record(plant))
+  claim result == theory_of(record_of(@diary, plant))
 
   best_fit(@record(plant))
 }

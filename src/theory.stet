@@ -35,15 +35,37 @@ pub spec fn is_best_fit(adopted: Habit, visits: [Visit]) -> Bool {
   }
 }
 
+// The one theory that a record leads to. Where both counts tie, it's the earliest in the list.
+pub spec fn theory_of(visits: [Visit]) -> Habit {
+  candidates.min_by(habit => (wrong_offers(habit, visits), habit.states.size)) else candidates[0]
+}
+
 pub fn best_fit(visits: [Visit]) -> Habit {
   claim is_best_fit(result, visits)
+  claim result == theory_of(visits)
 
   candidates.min_by(habit => (mispredictions(habit, visits), habit.states.size))
     else panic("there are no candidates")
 }
 
+// A shrew has to form its theory before it replies, so the last reply mustn't matter to it.
+pub proof fn last_reply_is_ignored(earlier: [Visit], one: Visit, other: Visit) {
+  require one.offer == other.offer
+  claim every habit in candidates {
+    wrong_offers(habit, earlier + [one]) == wrong_offers(habit, earlier + [other])
+  }
+
+  claim theory_of(earlier + [one]) == theory_of(earlier + [other])
+}
+
+pub spec fn is_plausible(habit: Habit, visits: [Visit], margin: Int) -> Bool {
+  wrong_offers(habit, visits) <= wrong_offers(theory_of(visits), visits) + margin
+}
+
 // The candidates that mispredict at most `margin` more offers than the best one, which is included.
 pub fn plausible(visits: [Visit], margin: Size) -> List<Habit> {
+  claim result == candidates.filter(habit => is_plausible(habit, visits, margin))
+
   fewest = mispredictions(best_fit(visits), visits)
   candidates.filter(habit => mispredictions(habit, visits) - fewest <= margin)
 }
