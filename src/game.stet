@@ -29,6 +29,9 @@ pub fn play(seed: u64) uses Console, Stdin, files.read {
 fn play_days(edit season: Season, edit input: io.Reader) {
   proved require is_day_done(season)
 
+  // Each shrew is served at the plant that it chose that morning.
+  claim before Season.serve(_, trip, _) { last Season.dawn returned trips and trips.has(trip) }
+
   // Unless the player leaves, every day is played, and every shrew has its visit on each.
   claim if succeeds and host never returned :left { season.is_over() and is_day_done(season) }
 

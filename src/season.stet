@@ -2,7 +2,9 @@
 import random { Rng }
 import ./habit { Habit, Offer, Pattern }
 import ./plant { Plant }
-import ./shrew { Character, DaysLeft, Entry, PlantId, Shrew, plant_count }
+import ./shrew {
+  Character, DaysLeft, Entry, PlantId, Shrew, is_right_plant, is_right_reply, plant_count,
+}
 
 pub const season_days = 20
 pub const player: PlantId = 0
@@ -97,6 +99,10 @@ pub fn Season.dawn(edit self) -> List<Trip> {
   require not @is_over()
   proved require is_day_done(self)
   claim every shrew in 0..shrew_count { result.count(trip => trip.shrew == shrew) == 1 }
+  claim every trip in result {
+    is_right_plant(@shrews[trip.shrew], season_days - @day + 1, trip.plant)
+  }
+
   claim @day == old @day + 1
   claim @shrews == old @shrews  // Shrews learn nothing overnight.
 
@@ -152,6 +158,12 @@ pub fn Season.serve(edit self, trip: Trip, offer: Offer) -> Entry {
   claim every other in 0..shrew_count {
     if other != trip.shrew { @shrews[other] == old @shrews[other] }
   }
+
+  claim if succeeds {
+    is_right_reply(old @shrews[trip.shrew], season_days - @day + 1, result)
+  }
+
+  claim @shrews[trip.shrew].character == old @shrews[trip.shrew].character
 
   // It costs the host just its offer, and grows it just by a dropping. Nothing else moves.
   claim if succeeds {

@@ -1,9 +1,10 @@
 // A shrew: what it remembers, where it goes, and whether it pays. Its decisions are given nothing
 // but its own diary, the time that's left and chance.
 import random { Rng }
-import ./habit { Habit, Offer, Reply, Visit }
+import ./habit { Habit, Offer, Reply, Visit, candidates, state_reached }
 import ./plan { Belief, Planner }
-import ./theory { best_fit, is_best_fit, plausible, theory_of }
+import ./search { is_best_start, is_worth_paying }
+import ./theory { best_fit, is_best_fit, is_plausible, last_reply_is_ignored, plausible, theory_of }
 
 pub const plant_count = 3
 pub type PlantId = Int where 0 <= it < plant_count
@@ -50,8 +51,73 @@ pub fn Shrew.theory(self, plant: PlantId) -> Habit {
   best_fit(@record(plant))
 }
 
+pub spec fn belief_of(habit: Habit, record: [Visit]) -> Belief {
+  claim result.habit == habit
+
+  Belief { habit, state: state_reached(habit, record) }
+}
+
+// Its theory of each plant, in the state that its own replies have left that plant in.
+pub spec fn beliefs_of(diary: [Entry]) -> [Belief] {
+  claim result.size == plant_count
+
+  range_list(0, plant_count).map(plant => {
+    belief_of(theory_of(record_of(diary, plant)), record_of(diary, plant))
+  })
+}
+
+pub spec fn is_overdue(shrew: Shrew, plant: Int) -> Bool {
+  every day in max(shrew.diary.size - shrew.character.absence, 0)..shrew.diary.size {
+    shrew.diary[day].plant != plant
+  }
+}
+
+// It goes to a plant that's overdue if there's one, and else to where a best run of visits starts.
+pub spec fn is_right_plant(shrew: Shrew, days_left: Int, plant: Int) -> Bool {
+  if any other in 0..plant_count { is_overdue(shrew, other) } { return is_overdue(shrew, plant) }
+
+  visits = min(shrew.character.foresight, days_left)
+  is_best_start(beliefs_of(shrew.diary), shrew.character.cost, plant, visits)
+}
+
+// Whether paying beats dashing, if this plant has this habit and the other theories hold.
+pub spec fn would_pay(shrew: Shrew, days_left: Int, plant: PlantId, habit: Habit) -> Bool {
+  belief = belief_of(habit, record_of(shrew.diary, plant))
+  visits = min(shrew.character.foresight, days_left)
+  is_worth_paying(
+    beliefs_of(shrew.diary).with_item_at(plant, belief),
+    shrew.character.cost,
+    plant,
+    visits,
+  )
+}
+
+// It makes the best reply for its theory, which takes in the offer at hand. A test is the other
+// reply, and that has to be the best one for some candidate that fits nearly as well.
+pub spec fn is_right_reply(shrew: Shrew, days_left: Int, entry: Entry) -> Bool {
+  record = record_of(shrew.diary, entry.plant) + [entry.visit]
+  pays = entry.visit.reply == :pay
+  follows_theory = pays == would_pay(shrew, days_left, entry.plant, theory_of(record))
+  if not entry.is_test { return follows_theory }
+
+  not follows_theory and any rival in candidates {
+    is_plausible(rival, record, shrew.character.doubt)
+      and pays == would_pay(shrew, days_left, entry.plant, rival)
+  }
+}
+
+// No shrew risks the eagles when there's no visit left to repay it, even as a test.
+pub proof fn nobody_pays_on_the_last_day(shrew: Shrew, entry: Entry) {
+  require is_right_reply(shrew, 1, entry)
+  claim entry.visit.reply == :dash
+
+  prove every rival in candidates { not would_pay(shrew, 1, entry.plant, rival) }
+}
+
 // A plant that the shrew has never seen, or not for a while, comes before its plan.
 pub fn Shrew.choose_plant(self, days_left: DaysLeft, edit rng: Rng) -> PlantId {
+  claim is_right_plant(self, days_left, result)
+
   var choices = List<PlantId>()
   for plant in 0..plant_count {
     if @is_curious_about(plant) { choices.push(plant) }
@@ -82,6 +148,8 @@ pub fn Shrew.drink(
       == if id == plant { (old self).record(id) + [result.visit] } else { (old self).record(id) }
   }
 
+  claim is_right_reply(old self, days_left, result)
+
   // A reply has no bearing on how well a model predicted the offer before it, so any will do here.
   seen = @record(plant) + [Visit { offer, reply: :dash }]
   planned = @reply_believing(best_fit(seen), plant, days_left)
@@ -97,6 +165,7 @@ pub fn Shrew.drink(
 
   reply = if is_test { opposite(planned) } else { planned }
   entry = Entry { plant, visit: Visit { offer, reply }, is_test }
+  proof last_reply_is_ignored(record_of(@diary, plant), entry.visit, Visit { offer, reply: :dash })
   @diary.push(entry)
   entry
 }
@@ -115,22 +184,30 @@ pub fn Shrew.scheme(self, plant: PlantId, length: Size) -> List<Visit> {
 }
 
 fn Shrew.is_curious_about(self, plant: PlantId) -> Bool {
+  claim result == is_overdue(self, plant)
+
   not @diary.last_items(@character.absence).any(entry => entry.plant == plant)
 }
 
 fn Shrew.horizon(self, days_left: DaysLeft) -> Size { min(@character.foresight, days_left) }
 
 fn Shrew.belief(self, plant: PlantId, take habit: Habit) -> Belief {
+  claim result == belief_of(habit, record_of(@diary, plant))
+
   state = habit.state_after(@record(plant))
   Belief { habit, state }
 }
 
 fn Shrew.beliefs(self) -> List<Belief> {
+  claim result == beliefs_of(@diary)
+
   List.filled_by(plant_count, plant => @belief(plant, @theory(plant)))
 }
 
 // The best reply at a plant if it has this habit, and the shrew's theories of the others hold.
 fn Shrew.reply_believing(self, habit: Habit, plant: PlantId, days_left: DaysLeft) -> Reply {
+  claim (result == :pay) == would_pay(self, days_left, plant, habit)
+
   var beliefs = @beliefs()
   beliefs[plant] = @belief(plant, habit)
   var planner = Planner(beliefs, @character.cost)

@@ -35,9 +35,31 @@ pub spec fn is_best_fit(adopted: Habit, visits: [Visit]) -> Bool {
   }
 }
 
-// The one theory that a record leads to. Where both counts tie, it's the earliest in the list.
+spec fn fits_better(one: Habit, other: Habit, visits: [Visit]) -> Bool {
+  if wrong_offers(one, visits) == wrong_offers(other, visits) {
+    one.states.size < other.states.size
+  } else {
+    wrong_offers(one, visits) < wrong_offers(other, visits)
+  }
+}
+
+// The position of the best of the candidates up to `last`. Where both counts tie, it's the earlier.
+spec fn best_up_to(visits: [Visit], last: Int) -> Int {
+  claim 0 <= result < candidates.size
+  claim if 0 <= last < candidates.size {
+    result <= last
+      and every at in 0..result { fits_better(candidates[result], candidates[at], visits) }
+      and every at in 0..=last { not fits_better(candidates[at], candidates[result], visits) }
+  }
+
+  if last <= 0 or last >= candidates.size { return 0 }
+  best = best_up_to(visits, last - 1)
+  if fits_better(candidates[last], candidates[best], visits) { last } else { best }
+}
+
+// The one theory that a record leads to.
 pub spec fn theory_of(visits: [Visit]) -> Habit {
-  candidates.min_by(habit => (wrong_offers(habit, visits), habit.states.size)) else candidates[0]
+  candidates[best_up_to(visits, candidates.size - 1)]
 }
 
 pub fn best_fit(visits: [Visit]) -> Habit {
