@@ -60,6 +60,7 @@ fn play_days(edit season: Season, edit input: io.Reader) {
 
 fn visit_neighbor(edit season: Season, trip: Trip) {
   proved require not has_visited_today(season, trip.shrew)
+  claim before Season.serve(current, _, offer) { offer == current.neighbor_offer(trip) }
 
   entry = season.serve(trip, season.neighbor_offer(trip)) catch NotEnoughNectar {} {
     panic("a neighbor offers no more than it has")

@@ -34,6 +34,7 @@ pub type Habit { pub readonly pattern: Pattern, pub readonly states: List<State>
     every state in states {
       state.if_paid < states.size and state.if_dashed < states.size
     }
+  claim @states == states_of(@pattern)  // So words for the pattern are words for the machine.
 
 fn state(offer: Offer, if_paid: Size, if_dashed: Size) -> State {
   State { offer, if_paid, if_dashed }
@@ -92,7 +93,15 @@ pub fn Habit.state_after(self, visits: [Visit]) -> Size {
   current
 }
 
-pub fn Habit.next_offer(self, visits: [Visit]) -> Offer { @states[@state_after(visits)].offer }
+pub spec fn offer_after(habit: Habit, visits: [Visit]) -> Offer {
+  habit.states[state_reached(habit, visits)].offer
+}
+
+pub fn Habit.next_offer(self, visits: [Visit]) -> Offer {
+  claim result == offer_after(self, visits)
+
+  @states[@state_after(visits)].offer
+}
 
 // Every model that a shrew considers. Of two that fit equally well and have as many states, it
 // adopts the earlier. The stingiest comes first, or a shrew would count on free nectar from every

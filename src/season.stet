@@ -1,6 +1,6 @@
 // One season on the ridge: three plants, four shrews, and a visit by each shrew on each day.
 import random { Rng }
-import ./habit { Habit, Offer, Pattern }
+import ./habit { Habit, Offer, Pattern, offer_after }
 import ./plant { Plant }
 import ./shrew {
   Character, DaysLeft, Entry, PlantId, Shrew, is_right_plant, is_right_reply, plant_count,
@@ -48,7 +48,7 @@ pub type Season {
   neighbor_habits: List<Habit>,
   rng: Rng,
 }
-  claim @day <= season_days
+  claim @day <= season_days and @neighbor_habits.size == plant_count - 1
   // Each plant has brewed once for each day, no more and no less.
   claim every plant in @plants { plant.days == @day }
   // Each shrew has made one visit on each earlier day, and at most one today.
@@ -104,6 +104,7 @@ pub fn Season.dawn(edit self) -> List<Trip> {
   }
 
   claim @day == old @day + 1
+  claim @neighbor_habits == old @neighbor_habits
   claim @shrews == old @shrews  // Shrews learn nothing overnight.
 
   // Each plant brews 5 drops. It keeps what fits in its 9, and grows by the rest.
@@ -136,6 +137,10 @@ pub fn Season.neighbor_habit(self, plant: PlantId) -> Habit {
 pub fn Season.neighbor_offer(self, trip: Trip) -> Offer {
   require trip.plant != player
   claim result <= @plants[trip.plant].nectar
+  claim result == min(
+    offer_after(@neighbor_habit(trip.plant), @shrews[trip.shrew].record(trip.plant)),
+    @plants[trip.plant].nectar,
+  )
 
   wanted = @neighbor_habit(trip.plant).next_offer(@shrews[trip.shrew].record(trip.plant))
   min(wanted, @plants[trip.plant].largest_offer())
@@ -176,7 +181,7 @@ pub fn Season.serve(edit self, trip: Trip, offer: Offer) -> Entry {
     if other != trip.plant { @plants[other] == old @plants[other] }
   }
 
-  claim @day == old @day
+  claim @day == old @day and @neighbor_habits == old @neighbor_habits
 
   days_left = @days_left()
   @plants[trip.plant].pour(offer)

@@ -79,3 +79,16 @@ test "a neighbor punishes only the shrew that cheated it" {
   expect season.neighbor_offer(Trip { shrew: 1, plant: 2 }) == 2
   expect season.neighbor_offer(Trip { shrew: 0, plant: 1 }) == 1
 }
+
+test "one neighbor is shrewd and the other flawed, and either may be which" {
+  var shrewd_plants = Set<Int>()
+  for seed in 0..50 {
+    season = Season(u64(seed))
+    shrewd = if shrewd_patterns.has(season.neighbor_habit(1).pattern) { 1 } else { 2 }
+    expect shrewd_patterns.has(season.neighbor_habit(shrewd).pattern)
+    expect flawed_patterns.has(season.neighbor_habit(3 - shrewd).pattern)
+    shrewd_plants.add(shrewd)
+  }
+
+  expect shrewd_plants.size == 2
+}

@@ -1,7 +1,7 @@
 // A shrew: what it remembers, where it goes, and whether it pays. Its decisions are given nothing
 // but its own diary, the time that's left and chance.
 import random { Rng }
-import ./habit { Habit, Offer, Reply, Visit, candidates, state_reached }
+import ./habit { Habit, Offer, Reply, Visit, candidates, offer_after, state_reached }
 import ./plan { Belief, Planner }
 import ./search { is_best_start, is_worth_paying }
 import ./theory { best_fit, is_best_fit, is_plausible, last_reply_is_ignored, plausible, theory_of }
@@ -165,15 +165,55 @@ pub fn Shrew.drink(
 
   reply = if is_test { opposite(planned) } else { planned }
   entry = Entry { plant, visit: Visit { offer, reply }, is_test }
-  proof last_reply_is_ignored(record_of(@diary, plant), entry.visit, Visit { offer, reply: :dash })
+
+  // The models were fitted with a dash in place of the real reply, and they fit that just as well.
+  spec record = record_of(@diary, plant) + [entry.visit]
+  prove is_right_reply(self, days_left, entry) by {
+    last_reply_is_ignored(record_of(@diary, plant), entry.visit, Visit { offer, reply: :dash })
+    prove theory_of(record) == theory_of(seen)
+    prove every rival in candidates {
+      is_plausible(rival, record, @character.doubt) == is_plausible(rival, seen, @character.doubt)
+    }
+
+    prove if is_test {
+      any rival in candidates {
+        is_plausible(rival, seen, @character.doubt)
+          and would_pay(self, days_left, plant, rival) == (reply == :pay)
+      }
+    }
+  }
+
   @diary.push(entry)
   entry
 }
 
+// The visit has the offer that the habit predicts, and the best reply if there's no other plant.
+pub spec fn is_scheming(
+  character: Character,
+  habit: Habit,
+  earlier: [Visit],
+  visit: Visit,
+) -> Bool {
+  visit.offer == offer_after(habit, earlier)
+    and (visit.reply == :pay)
+      == is_worth_paying([belief_of(habit, earlier)], character.cost, 0, character.foresight)
+}
+
 // The next visits that the shrew would expect, if this were the only plant and time never ran out.
 pub fn Shrew.scheme(self, plant: PlantId, length: Size) -> List<Visit> {
+  claim result.size == length
+  claim every at in 0..length {
+    is_scheming(@character, @theory(plant), @record(plant) + result[..at], result[at])
+  }
+
   var belief = @belief(plant, @theory(plant)), visits = List<Visit>()
   for _ in 0..length {
+    invariant belief
+      == belief_of(theory_of(record_of(@diary, plant)), record_of(@diary, plant) + visits)
+    invariant every at in 0..visits.size {
+      is_scheming(@character, belief.habit, record_of(@diary, plant) + visits[..at], visits[at])
+    }
+
     var planner = Planner([copy belief], @character.cost)
     reply = planner.best_reply(0, @character.foresight)
     visits.push(Visit { offer: belief.offer(), reply })
