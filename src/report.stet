@@ -11,6 +11,20 @@ const neighbors: [PlantId; 2] = [1, 2]
 const scheme_length = 6
 
 pub fn lines(season: Season) -> List<Text> {
+  // After three lines of heading come the shrews' opinions, whole and in order.
+  claim (
+    opinion(season.shrews[0])
+      + [""]
+      + opinion(season.shrews[1])
+      + [""]
+      + opinion(season.shrews[2])
+      + [""]
+      + opinion(season.shrews[3])
+  ).is_prefix_of(result[3..])
+
+  claim result.has("  {summary(1, season.neighbor_habit(1))}")
+  claim result.has("  {summary(2, season.neighbor_habit(2))}")
+
   var lines: List<Text> = ["", "THE SEASON ENDS ON DAY {season.day}", ""]
   for shrew in season.shrews { lines.append(opinion(shrew) + [""]) }
 
@@ -27,6 +41,22 @@ fn summary(plant: PlantId, habit: Habit) -> Text {
 }
 
 fn opinion(shrew: Shrew) -> List<Text> {
+  spec has_met = not shrew.record(player).is_empty()
+  spec best = shrew.theory(player)
+  spec nickname = label(best.pattern).upper_ascii()
+
+  // The nickname, the words and the diagram are all of the proved theory of the player.
+  claim if has_met {
+    result[0] == "{shrew.character.title} thinks you are {nickname}."
+  }
+
+  claim if has_met { result[1] == "  Theory     {description(best.pattern)}" }
+  claim if has_met {
+    every at, row in diagram(best) { result[2 + at] == "               {row}" }
+  }
+
+  claim if has_met { result.last() == comparison(shrew) }
+
   name = shrew.character.title
   if shrew.record(player).is_empty() { return ["{name} never drank from you, and has no theory."] }
 
@@ -74,12 +104,17 @@ fn tests(shrew: Shrew) -> Text {
 }
 
 fn comparison(shrew: Shrew) -> Text {
-  views = neighbors.map(id => {
-    view = if shrew.record(id).is_empty() { "a stranger" } else { label(shrew.theory(id).pattern) }
-    "{plant_name(id)} is {view}"
-  })
+  claim result
+    == "  Neighbors  Rajah is {impression(shrew, 1)}, and Lowii is {impression(shrew, 2)}"
 
+  views = neighbors.map(id => "{plant_name(id)} is {impression(shrew, id)}")
   "  Neighbors  {views.join(", and ")}"
+}
+
+fn impression(shrew: Shrew, plant: PlantId) -> Str {
+  claim if not shrew.record(plant).is_empty() { result == label(shrew.theory(plant).pattern) }
+
+  if shrew.record(plant).is_empty() { "a stranger" } else { label(shrew.theory(plant).pattern) }
 }
 
 fn growth_table(season: Season) -> Text {

@@ -32,3 +32,20 @@ test "an opinion sets the theory beside the record that it came from" {
     "  Neighbors  Rajah is a miser, and Lowii is a pushover",
   ]
 }
+
+test "only tests of the player are counted, each by its kind" (shrew: Shrew) {
+  var dashes = 0, payments = 0
+  for entry in shrew.diary {
+    if entry.plant != 0 or not entry.is_test { continue }
+    if entry.visit.reply == :pay { payments += 1 } else { dashes += 1 }
+  }
+
+  patience = "{dashes} {if dashes == 1 { "dash" } else { "dashes" }} to test your patience"
+  gratitude = "{payments} dropping{if payments == 1 { "" } else { "s" }} to test your gratitude"
+  expect tests(shrew).trim_prefix("  Tests      ") == match (dashes, payments) {
+    (0, 0) => "none"
+    (_, 0) => patience
+    (0, _) => gratitude
+    else => "{patience}, {gratitude}"
+  }
+}
