@@ -1,5 +1,7 @@
 // These tests run the real main on a simulated machine.
 import server/scenarios { becomes_true, run_command, start_command }
+import ./habit { Offer }
+import ./spectator
 
 fn with_tool(scene: fn()) { scenarios.run(main, autostart: false, scene) }
 
@@ -140,4 +142,26 @@ test "the report agrees with what the player saw happen" (seed: u8, offers: [Typ
     expect growth == "{6 * droppings + leaves}"
     expect 0 <= 20 * 5 - poured - leaves <= 9
   })
+}
+
+fn watch_game(seed: u64, typed: [Offer]) {
+  outcome = run_command("--seed {seed}", input: typed.map(offer => "{offer}\n").join(""))
+  expect outcome.exit_code == 0 and outcome.stderr == ""
+  spectator.watch(outcome.stdout, typed)
+}
+
+// Enough offers for a whole season, since each round ends with one that any plant can afford.
+fn all_season(round: [Offer]) -> List<Offer> { List.filled(80, round + [0]).join([]) }
+
+// These are fixed so that every run has long records, empty pitchers and days with no visitor.
+test "a spectator agrees with every line of a whole season" with scenarios {
+  rounds: List<List<Offer>> = [[], [3, 2, 1], [1, 1, 3, 2, 2], List.filled(12, 3)]
+  round = each(rounds)
+  seed = each(0..3)
+  with_tool(() => watch_game(u64(seed), all_season(round)))
+}
+
+test "a spectator agrees with any season, wherever the input ends" (seed: u64, typed: List<Offer>)
+    with scenarios {
+  with_tool(() => watch_game(seed, typed))
 }
