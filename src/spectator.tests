@@ -1,6 +1,10 @@
 // Reads a game as a careful player would, keeping its own books by the rules in NOTES.md, and
 // expects each line to agree with those before it. It never sees the game's Season.
-import ./habit { Offer, Reply, Visit }
+import ./habit { Offer, Reply, Visit, candidates }
+import ./helpers { offer_in_words, replies_in }
+import ./plan { Belief, Planner }
+import ./portrait { description, diagram, label }
+import ./shrew { Character }
 import ./theory { best_fit }
 
 const plant_names: [Str; 3] = ["You", "Rajah", "Lowii"]
@@ -13,7 +17,7 @@ table Regular | title: Str | sketch: Str           | paying: Str     | dashing: 
 }
 
 data Account { nectar: Int = 0, spare: Int = 0, growth: Int = 0 }
-data Sighting { shrew: Regular, plant: Int, visit: Visit }
+data Sighting { shrew: Regular, plant: Int, visit: Visit, nectar_before: Int }
 
 type Spectator {
   unread: List<Text>,    // the next line is last
@@ -35,6 +39,17 @@ pub fn watch(transcript: Str, typed: [Offer]) {
   while spectator.day < 20 and spectator.watch_day() {}
 
   spectator.read(["", "THE SEASON ENDS ON DAY {spectator.day}", ""])
+  for shrew in Regular.all {
+    spectator.read_opinion(shrew)
+    spectator.read([""])
+  }
+
+  spectator.read(["What your neighbors really offered, while their nectar lasted:"])
+  for plant in [1, 2] { spectator.read_habit(plant) }
+
+  spectator.read([""])
+  spectator.read_growth()
+  expect spectator.unread.is_empty()
 }
 
 fn Spectator.peek(self) -> Text { @unread.last() else panic("the game stops short") }
@@ -134,9 +149,105 @@ fn Spectator.accepted_offer(edit self) -> Offer? {
 fn Spectator.enter(edit self, shrew: Regular, plant: Int, visit: Visit) {
   edit account = @accounts[plant]
   expect visit.offer <= account.nectar
-  @sightings.push(Sighting { shrew, plant, visit })
+  @sightings.push(Sighting { shrew, plant, visit, nectar_before: account.nectar })
   account.nectar -= visit.offer
   if visit.reply == :pay { account.growth += 6 }
+}
+
+fn Spectator.read_opinion(edit self, shrew: Regular) {
+  record = @record(shrew, 0)
+  if record.is_empty() {
+    @read(["{shrew.title} never drank from you, and has no theory."])
+    return
+  }
+
+  theory = best_fit(record)
+  words = description(theory.pattern)
+  @read([
+    "{shrew.title} thinks you are {label(theory.pattern).upper_ascii()}.",
+    "  Theory     {words}",
+  ])
+  @read(diagram(theory).map(row => "               {row}"))
+
+  var predictions = "", wrong = 0
+  for at, visit in record {
+    predicted = offer_in_words(words, replies_in(record[..at]))
+    predictions.add(if predicted == visit.offer { " {predicted} " } else { " {predicted}!" })
+    if predicted != visit.offer { wrong += 1 }
+  }
+
+  @read(["  Record     {shorthand(record)}", "  Predicted {predictions}  ({wrong} wrong)"])
+
+  // Play doesn't show which replies were tests, so report.tests checks this line.
+  expect @unread.pop() is some(line) and line.starts_with("  Tests      ")
+
+  character = Character.from_name(shrew.name) else panic("no such shrew")
+  var imagined = copy record
+  for _ in 0..6 {
+    belief = Belief { habit: theory, state: theory.state_after(imagined) }
+    var planner = Planner([belief], character.cost)
+    reply = planner.best_reply(0, character.foresight)
+    imagined.push(Visit { offer: offer_in_words(words, replies_in(imagined)), reply })
+  }
+
+  @read([
+    "  Scheme     {shorthand(imagined[record.size..])}  (if it had only you)",
+    "  Neighbors  Rajah is {@impression(shrew, 1)}, and Lowii is {@impression(shrew, 2)}",
+  ])
+}
+
+fn Spectator.impression(self, shrew: Regular, plant: Int) -> Str {
+  record = @record(shrew, plant)
+  if record.is_empty() { "a stranger" } else { label(best_fit(record).pattern) }
+}
+
+// The habit that's revealed has to account for every offer that this neighbor was seen to make.
+fn Spectator.read_habit(edit self, plant: Int) {
+  (_, some(sentence)) = @peek().cut_text(": ") else panic("no habit")
+  words = "{sentence.trim_suffix(".")}"
+  habit = candidates.first_where(one => description(one.pattern) == words)
+    else panic("no shrew could learn this habit: {words}")
+  @read(["  {plant_names[plant]} is {label(habit.pattern)}: {words}."])
+
+  for shrew in Regular.all {
+    record = @record(shrew, plant)
+    for at, seen in @sightings.filter(seen => seen.shrew == shrew and seen.plant == plant) {
+      wanted = offer_in_words(words, replies_in(record[..at]))
+      expect seen.visit.offer == min(wanted, seen.nectar_before)
+    }
+  }
+}
+
+fn Spectator.read_growth(edit self) {
+  @read_row("visits drops given droppings spare drops growth")
+  for plant, account in copy @accounts {
+    visits = @sightings.filter(seen => seen.plant == plant).map(seen => seen.visit)
+    given = visits.sum(visit => Int(visit.offer))
+    droppings = visits.count(visit => visit.reply == :pay)
+    name = plant_names[plant]
+    @read_row("{name} {visits.size} {given} {droppings} {account.spare} {account.growth} mm")
+  }
+
+  own = @accounts[0].growth
+  taller = max(@accounts[1].growth, @accounts[2].growth)
+  shorter = min(@accounts[1].growth, @accounts[2].growth)
+  standing = if own > taller {
+    "You are the tallest pitcher on the ridge!"
+  } else if own == taller {
+    "You tie for tallest on the ridge."
+  } else if own >= shorter {
+    "One neighbor has outgrown you."
+  } else {
+    "You are in the shade of both your neighbors."
+  }
+
+  @read(["", "You grew {own} mm. {standing}"])
+}
+
+// Reads a row of the table, however it's spaced.
+fn Spectator.read_row(edit self, expected: Str) {
+  row = @unread.pop() else panic("the table stops short")
+  expect row.words().list().join(" ") == expected
 }
 
 fn drops(count: Int) -> Text {
