@@ -68,6 +68,20 @@ test "a typo or a call for help costs nothing" with scenarios {
   })
 }
 
+test "the rules are told at the start and on request, with the game's real numbers" with scenarios {
+  rule = each(
+    "Rajah and Lowii, in 20 days.",
+    "Offer each visitor 0 to 3 drops.",
+    "A dropping grows you 6 mm.",
+    "You brew 5 drops a day and hold 9. Each drop that won't fit grows you 1 mm.",
+  )
+  with_tool(() => {
+    expect transcript("").count(rule) == 1
+    expect transcript("help\n").count(rule) == 2
+    expect transcript("oops\n").count(rule) == 1
+  })
+}
+
 test "any bytes at all are survived" (input: List<u8>) with scenarios {
   with_tool(() => { expect transcript(input).contains("You grew") })
 }
@@ -108,6 +122,7 @@ test "a season that's drawn by chance can be replayed by its number" with scenar
     first = run_command("", input: "2\n0\n3\n").stdout
     seed = first.lines()[0].trim_prefix("NECTAR FOR DROPPINGS (season ").trim_suffix(")")
     expect run_command("--seed {seed}", input: "2\n0\n3\n").stdout == first
+    expect run_command("").stdout.lines()[0] != first.lines()[0]
     expect run_command("--seed soon").exit_code == 2
   })
 }

@@ -41,6 +41,13 @@ test "a shrew tries every plant first, and never forgets one for long" {
   }
 }
 
+test "a shrew stays away from a dry plant for four to seven days" {
+  shrew = live_among(each(Character.all), [:steady(3), :steady(0), :steady(0)], 1)
+  days = List.filled_by(shrew.diary.size, day => day).filter(day => shrew.diary[day].plant == 1)
+  expect days.size >= 3
+  for at in 1..days.size { expect 4 <= days[at] - days[at - 1] - 1 <= 7 }
+}
+
 test "a shrew finds the best plant, and learns that it has to pay there" {
   shrew = live_among(each(Character.all), [:steady(0), :tit_for_tat(3, 0), :steady(0)], each(0..3))
   expect shrew.theory(1).pattern == :tit_for_tat(3, 0)
