@@ -58,9 +58,18 @@ fn play_days(edit season: Season, edit input: io.Reader) {
   }
 }
 
+// It's the same day, and this shrew alone has one more visit in its diary.
+spec fn is_one_visit_later(earlier: Season, later: Season, visitor: Int) -> Bool {
+  later.day == earlier.day and every shrew in 0..shrew_count {
+    later.shrews[shrew].diary.size
+      == earlier.shrews[shrew].diary.size + if shrew == visitor { 1 } else { 0 }
+  }
+}
+
 fn visit_neighbor(edit season: Season, trip: Trip) {
   proved require not has_visited_today(season, trip.shrew)
   claim before Season.serve(current, _, offer) { offer == current.neighbor_offer(trip) }
+  claim is_one_visit_later(old season, season, trip.shrew)
 
   entry = season.serve(trip, season.neighbor_offer(trip)) catch NotEnoughNectar {} {
     panic("a neighbor offers no more than it has")
@@ -83,6 +92,7 @@ fn host(edit season: Season, trip: Trip, edit input: io.Reader) -> Hosting {
   // Typos, calls for help and refused offers leave no trace, however many there are.
   claim before Season.serve(current, _, _) { identical(current, old season) }
   claim if fails or result == :left { identical(season, old season) }
+  claim if succeeds and result == :served { is_one_visit_later(old season, season, trip.shrew) }
 
   visitor = copy season.shrews[trip.shrew]  // as it was before the visit
   Console.print(narration.arrival(visitor))
