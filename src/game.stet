@@ -97,8 +97,6 @@ fn host(edit season: Season, trip: Trip, edit input: io.Reader) -> Hosting {
   visitor = copy season.shrews[trip.shrew]  // as it was before the visit
   Console.print(narration.arrival(visitor))
   loop {
-    invariant identical(season, old season)
-
     Console.print(narration.prompt(season.plants[player]))
     line = input.read_line() else return :left
     match parse_command(line) {

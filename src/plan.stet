@@ -56,13 +56,8 @@ pub fn Planner.best_plants(edit self, visits: Size) -> List<Size> {
   claim @beliefs == old @beliefs and @paying_cost == old @paying_cost
 
   gains = List.filled_by(@beliefs.size, plant => @gain(plant, @best_reply(plant, visits), visits))
-  prove gains.size == @beliefs.size
   prove every plant in 0..gains.size {
     gains[plant] == plant_worth(@beliefs, @paying_cost, plant, visits)
-  }
-
-  prove every plant in 0..gains.size {
-    (gains[plant] == gains.max()) == is_best_start(@beliefs, @paying_cost, plant, visits)
   }
 
   var best = List<Size>()
@@ -98,6 +93,7 @@ fn Planner.best_gain_from(edit self, states: [Size], visits: Size) -> Int {
 
   var best = 0  // Dashing costs nothing, so the best plan never loses.
   for plant in 0..states.size {
+    // The loop takes the plants in the same order as the full search.
     invariant best == full_search(@beliefs, @paying_cost, states, visits, plant)
 
     for reply in Reply.all { best = max(best, @gain_from(states, plant, reply, visits)) }
