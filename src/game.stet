@@ -33,7 +33,7 @@ fn play_days(edit season: Season, edit input: io.Reader) {
   claim before Season.serve(_, trip, _) { last Season.dawn returned trips and trips.has(trip) }
 
   // Unless the player leaves, every day is played, and every shrew has its visit on each.
-  claim if succeeds and host never returned :left { season.is_over() and is_day_done(season) }
+  claim if succeeds and host never returned :left { season.day == 20 and is_day_done(season) }
 
   while not season.is_over() {
     invariant is_day_done(season)
@@ -82,7 +82,7 @@ type Hosting = served | left
 
 // Asks until the player makes an offer that the plant can afford, or leaves.
 fn host(edit season: Season, trip: Trip, edit input: io.Reader) -> Hosting {
-  proved require not has_visited_today(season, trip.shrew)
+  proved require trip.plant == player and not has_visited_today(season, trip.shrew)
 
   // The only offer that's ever poured is the one on the line that was just typed.
   claim before Season.serve(_, served_trip, offer) {
