@@ -29,7 +29,8 @@
 - A shrew tests a plant, by going against its own plan, only if a model that fits nearly as well
   would have it do so.
 - A shrew can't tell an empty pitcher from a punishment. It records what it was given.
-- A shrew looks delighted or put out when an offer is above or below what its theory predicted.
+- A shrew looks delighted or put out when an offer is above or below what its theory predicted,
+  except at its first meeting with me.
 - The seed gives one neighbor a shrewd habit and the other a flawed one. They treat each shrew
   separately, give what's left when they run low, and are revealed at the end.
 - `quit`, or the end of the input, ends the season there, prints the report and exits with 0.

@@ -24,20 +24,50 @@ Answer each prompt with a number, `help` or `quit`. In the closing report, `2+` 
       Neighbors  Rajah is a miser, and Lowii is a pushover
 
 ## What's proved
+**Nectar and growth**
 - No plant gives more nectar than it has. An offer is refused exactly when the plant can't afford
   it, and a refusal changes nothing.
-- Every drop that a plant brews is in its pitcher, was drunk by a shrew or went to its leaves. It
-  has exactly the droppings that shrews paid it.
-- A shrew's theory of a plant is a candidate that mispredicts the fewest of the offers that it
-  recorded there, and no candidate that ties with it has fewer states.
+- Each plant brews 5 drops just once a day, and keeps what fits in its 9. Every drop is in its
+  pitcher, was drunk by a shrew or went to its leaves.
+- A plant's growth is 6 mm for each dropping that shrews paid it, and 1 mm for each drop that
+  didn't fit.
+- A neighbor offers what its habit gives that shrew, or all that it has if that's less.
+
+**Days and turns**
+- Each shrew makes just one visit a day, to the plant that it chose that morning. Unless you leave,
+  all 20 days are played.
+- You pour only the offer that was read from your latest line. Other lines and refused offers change
+  nothing. Reading a line as an offer is only tested.
+
+**Shrews**
 - Shrews start with no memories. A visit is added, as it happened, to the visitor's record of that
   plant, and to no other record of any shrew's.
+- A shrew's theory of a plant depends only on its own record there. It's the candidate that
+  mispredicts the fewest offers, then the one with the fewest states, and then the earliest.
+- A shrew goes to a plant that it hasn't met or has stayed away from for too long, if there's one.
+  Otherwise it goes where a best run of visits starts, by its theories. That's the best of all runs,
+  however far it plans.
+- It pays just if that beats dashing, unless it's testing. It tests only with a reply that's the
+  best for some candidate that fits nearly as well. Nobody pays on the last day.
+
+**The report**
+- The nickname, the sentence and the diagram that it gives for a shrew's theory of you are made from
+  that proved theory. The Neighbors line has its proved theory of each, under the right name.
+  Turning a theory into words, and printing the lines, are only tested.
+
+These proofs take the list of candidates, and each shrew's own numbers, such as how far it plans, as
+they are in the code. They don't say that the game never panics or always ends.
 
 ## What's only tested
-- That each candidate machine behaves as its description says.
-- That shrews act on their theories: where they go, when they pay and when they test you. Their
-  plans are compared with a search of every run of up to four visits.
-- That neighbors follow their habits, and that a seed repeats its season.
-- The sum that gives growth, the reading of what you type, and all that's printed.
+- That each of the 90 candidates offers what its sentence and its diagram say, for every way of
+  replying to up to seven visits.
+- What's printed. A spectator reads whole games, keeps its own books, and checks every line from the
+  first morning on: the standings, each visit, each look of surprise and the report. The habit
+  that's revealed for a neighbor has to explain every offer that it made. The Tests line and the
+  help text have tests of their own.
+- That shrews do test you now and then, and that one neighbor is shrewd and the other flawed.
+- The reading of what you type.
+- That a seed repeats its season. The compiler also checks that play uses no clock, and no chance
+  but the seed's.
 
 Indexes and arithmetic that the compiler can't prove safe are checked at run time.
