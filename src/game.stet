@@ -33,7 +33,7 @@ fn play_days(edit season: Season, edit input: io.Reader) {
   claim before Season.serve(_, trip, _) { last Season.dawn returned trips and trips.has(trip) }
 
   // Unless the player leaves, every day is played, and every shrew has its visit on each.
-  claim if succeeds and host never returned :left { season.day == 20 and is_day_done(season) }
+  claim if succeeds and not has_player_left() { season.day == 20 and is_day_done(season) }
 
   while not season.is_over() {
     invariant is_day_done(season)
@@ -80,6 +80,11 @@ fn visit_neighbor(edit season: Season, trip: Trip) {
 
 type Hosting = served | left
 
+// The input has just ended, or its latest line was read as `quit`.
+spec fn has_player_left() -> Bool {
+  last io.Reader.read_line returned none or last parse_command returned some(:quit)
+}
+
 // Asks until the player makes an offer that the plant can afford, or leaves.
 fn host(edit season: Season, trip: Trip, edit input: io.Reader) -> Hosting {
   proved require trip.plant == player and not has_visited_today(season, trip.shrew)
@@ -93,6 +98,9 @@ fn host(edit season: Season, trip: Trip, edit input: io.Reader) -> Hosting {
   claim before Season.serve(current, _, _) { identical(current, old season) }
   claim if fails or result == :left { identical(season, old season) }
   claim if succeeds and result == :served { is_one_visit_later(old season, season, trip.shrew) }
+
+  // Only the player ends a season early, and a `quit` is never passed over.
+  claim if succeeds { (result == :left) == has_player_left() }
 
   visitor = copy season.shrews[trip.shrew]  // as it was before the visit
   Console.print(narration.arrival(visitor))
