@@ -19,6 +19,9 @@ fn parse_command(line: [u8]) -> Command? {
 
 // The seed and what's typed are all that a season depends on, so it has no clock and no chance.
 pub fn play(seed: u64) uses Console, Stdin, files.read {
+  // These two have the claims about what's poured, so no other code may serve a shrew.
+  claim never uses Season.serve except [host, visit_neighbor]
+
   var season = Season(seed), input = io.stdin()
   Console.print(narration.opening(seed))
   play_days(edit season, edit input)
@@ -67,8 +70,11 @@ spec fn is_one_visit_later(earlier: Season, later: Season, visitor: Int) -> Bool
 }
 
 fn visit_neighbor(edit season: Season, trip: Trip) {
-  proved require not has_visited_today(season, trip.shrew)
-  claim before Season.serve(current, _, offer) { offer == current.neighbor_offer(trip) }
+  proved require trip.plant != player and not has_visited_today(season, trip.shrew)
+  claim before Season.serve(current, served_trip, offer) {
+    served_trip == trip and offer == current.neighbor_offer(trip)
+  }
+
   claim is_one_visit_later(old season, season, trip.shrew)
 
   entry = season.serve(trip, season.neighbor_offer(trip)) catch NotEnoughNectar {} {
@@ -80,9 +86,15 @@ fn visit_neighbor(edit season: Season, trip: Trip) {
 
 type Hosting = served | left
 
-// The input has just ended, or its latest line was read as `quit`.
+// The whole of the latest line was read as this command.
+spec fn was_just_typed(command: Command) -> Bool {
+  last io.Reader.read_line returned some(line)
+    and last parse_command(line) returned some(typed)
+    and typed == command
+}
+
 spec fn has_player_left() -> Bool {
-  last io.Reader.read_line returned none or last parse_command returned some(:quit)
+  last io.Reader.read_line returned none or was_just_typed(:quit)
 }
 
 // Asks until the player makes an offer that the plant can afford, or leaves.
@@ -91,7 +103,7 @@ fn host(edit season: Season, trip: Trip, edit input: io.Reader) -> Hosting {
 
   // The only offer that's ever poured is the one on the line that was just typed.
   claim before Season.serve(_, served_trip, offer) {
-    served_trip == trip and last parse_command returned some(:offer(typed)) and typed == offer
+    served_trip == trip and was_just_typed(:offer(offer))
   }
 
   // Typos, calls for help and refused offers leave no trace, however many there are.

@@ -31,3 +31,10 @@ test "no line of two bytes is taken for a command, unless it spells one" {
     }
   }
 }
+
+test "a command with anything after it is a typo, however far along the line that is" {
+  command = each("0", "3", "q", "quit", "help")
+  gap = " ".repeat(each(1, 100, 100_000))
+  expect parse_command("{gap}{command}{gap}") == parse_command(command)
+  expect parse_command("{command}{gap}x") is none
+}
