@@ -22,6 +22,15 @@ pub fn play(seed: u64) uses Console, Stdin, files.read {
   // These two have the claims about what's poured, so no other code may serve a shrew.
   claim never uses Season.serve except [host, visit_neighbor]
 
+  // One season is made, from the seed. It's played until it ends, and that's what is reported.
+  claim Season.new.calls.size <= 1
+  claim before Season.new(used_seed) { used_seed == seed }
+  claim if succeeds { report.lines called }
+  claim before report.lines(reported) {
+    any play_days(played, _) returned _ { identical(reported, played) }
+      and (has_player_left() or (reported.day == 20 and is_day_done(reported)))
+  }
+
   var season = Season(seed), input = io.stdin()
   Console.print(narration.opening(seed))
   play_days(edit season, edit input)
