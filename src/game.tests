@@ -1,3 +1,5 @@
+import system { FakeStdin }
+
 test parse_command {
   "0"      => :offer(0)
   " 3\t"   => :offer(3)
@@ -37,4 +39,9 @@ test "a command with anything after it is a typo, however far along the line tha
   gap = " ".repeat(each(1, 100, 100_000))
   expect parse_command("{gap}{command}{gap}") == parse_command(command)
   expect parse_command("{command}{gap}x") is none
+}
+
+test "a read that fails is an error, and not the player leaving" with Stdin = FakeStdin.new("") {
+  Stdin.read_into.answer_next(:failed(:denied))
+  expect play(7) fails io.Error { reason: :denied, .. }
 }

@@ -15,3 +15,10 @@ done
 # A very long line is just a typo.
 { head -c 10000000 /dev/zero | tr '\0' 9; echo; } | "$PROGRAM" --seed 7 > out
 grep -q 'Type a number from 0 to 3' out
+
+# Input that can't be read is an error, and not the player leaving, so there's no report.
+status=0
+"$PROGRAM" --seed 7 < . > out 2> errors || status=$?
+test $status -eq 1
+grep -q '^nectar: "standard input": ' errors
+test "$(tail -n 1 out)" = '    You have 5 drops. Your offer? (0-3)'
