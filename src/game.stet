@@ -86,9 +86,7 @@ fn visit_neighbor(edit season: Season, trip: Trip) {
 
   claim is_one_visit_later(old season, season, trip.shrew)
 
-  entry = season.serve(trip, season.neighbor_offer(trip)) catch NotEnoughNectar {} {
-    panic("a neighbor offers no more than it has")
-  }
+  entry = season.serve(trip, season.neighbor_offer(trip)) catch NotEnoughNectar {} { never }
 
   Console.print(narration.elsewhere(season.shrews[trip.shrew], entry))
 }

@@ -1,4 +1,6 @@
 // nectar [--seed N]
+must only panic explicitly
+
 import cli
 import io
 import ./game

@@ -1,7 +1,7 @@
 // What the player is told during the season.
 import ./habit { Offer, Visit, max_offer }
-import ./plant { Plant, capacity, drops_per_day, mm_per_dropping }
-import ./season { Season, player, season_days }
+import ./plant { Plant, capacity, drops_per_day, mm_per_dropping, season_days }
+import ./season { Season, player }
 import ./shrew { Character, Entry, PlantId, Shrew }
 
 pub const lonely_day = "  Nobody comes to your pitcher today."

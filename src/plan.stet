@@ -29,7 +29,7 @@ pub fn Planner.new(beliefs: [Belief], paying_cost: Size) -> Planner {
 
 // The most that the shrew can gain in `visits` visits, if the first is to `plant` with this reply.
 pub fn Planner.gain(edit self, plant: Size, reply: Reply, visits: Size) -> Int {
-  require visits >= 1
+  require visits >= 1, plant < @beliefs.size
   claim result == most_gained(@beliefs, @paying_cost, plant, reply, visits)
   claim @beliefs == old @beliefs and @paying_cost == old @paying_cost
 
@@ -38,7 +38,7 @@ pub fn Planner.gain(edit self, plant: Size, reply: Reply, visits: Size) -> Int {
 
 // A shrew only pays if it gains by that.
 pub fn Planner.best_reply(edit self, plant: Size, visits: Size) -> Reply {
-  require visits >= 1
+  require visits >= 1, plant < @beliefs.size
   claim (result == :pay) == is_worth_paying(@beliefs, @paying_cost, plant, visits)
   claim @beliefs == old @beliefs and @paying_cost == old @paying_cost
 
@@ -71,7 +71,14 @@ pub fn Planner.best_plants(edit self, visits: Size) -> List<Size> {
   best
 }
 
+// There's a number for each plant, and it's one of that plant's states.
+spec fn are_states_of(beliefs: [Belief], states: [Size]) -> Bool {
+  states.size == beliefs.size
+    and every plant in 0..states.size { states[plant] < beliefs[plant].habit.states.size }
+}
+
 fn Planner.gain_from(edit self, states: [Size], plant: Size, reply: Reply, visits: Size) -> Int {
+  proved require are_states_of(@beliefs, states) and plant < states.size and visits >= 1
   claim result == search_after(@beliefs, @paying_cost, states, plant, reply, visits)
   claim @beliefs == old @beliefs and @paying_cost == old @paying_cost
 
@@ -84,6 +91,7 @@ fn Planner.gain_from(edit self, states: [Size], plant: Size, reply: Reply, visit
 }
 
 fn Planner.best_gain_from(edit self, states: [Size], visits: Size) -> Int {
+  proved require are_states_of(@beliefs, states)
   claim result == full_search(@beliefs, @paying_cost, states, visits, states.size)
   claim @beliefs == old @beliefs and @paying_cost == old @paying_cost
 

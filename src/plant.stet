@@ -1,6 +1,7 @@
 // A plant's nectar and growth. The player and the neighbors all live by these rules.
 import ./habit { Offer, max_offer }
 
+pub const season_days = 20
 pub const drops_per_day = 5
 pub const capacity = 9
 pub const mm_per_dropping = 6
@@ -15,13 +16,14 @@ pub type Plant {
   pub readonly spare: Size = 0,
   pub readonly droppings: Size = 0,
 }
-  claim @nectar <= capacity
+  claim @nectar <= capacity and @days <= season_days
   // Every drop that was brewed is in the pitcher, in a shrew or in the leaves, and no others are.
   claim @nectar + @poured + @spare == drops_per_day * @days
 
 pub fn Plant.new() -> Plant { Plant {} }
 
 pub fn Plant.brew(edit self) {
+  require @days < season_days
   claim @nectar == min(old @nectar + drops_per_day, capacity) and @days == old @days + 1
   claim @poured == old @poured and @droppings == old @droppings
 

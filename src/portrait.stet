@@ -49,4 +49,8 @@ pub fn diagram(habit: Habit) -> List<Text> {
   })
 }
 
-fn letter(state: Size) -> Char { Char('A' + u8(state)) }
+fn letter(state: Size) -> Char {
+  require state < 26
+
+  Char('A' + u8(state))
+}

@@ -135,6 +135,8 @@ fn growth_table(season: Season) -> Text {
 }
 
 fn verdict(growths: [Int]) -> Text {
+  require growths.size == plant_count
+
   own = growths[player]
   taller = growths.count(growth => growth > own)
   standing = if taller == plant_count - 1 {

@@ -39,6 +39,7 @@ pub spec fn full_search(
 ) -> Int {
   decreases (visits, plants)
   claim result >= 0
+  claim if cost >= 0 and visits >= 0 { result <= 6 * visits }
 
   if visits <= 0 or plants <= 0 { return 0 }
   plant = plants - 1

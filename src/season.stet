@@ -1,12 +1,11 @@
 // One season on the ridge: three plants, four shrews, and a visit by each shrew on each day.
 import random { Rng }
 import ./habit { Habit, Offer, Pattern, offer_after }
-import ./plant { Plant }
+import ./plant { Plant, season_days }
 import ./shrew {
   Character, DaysLeft, Entry, PlantId, Shrew, is_right_plant, is_right_reply, plant_count,
 }
 
-pub const season_days = 20
 pub const player: PlantId = 0
 
 pub const shrew_count = 4

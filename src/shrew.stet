@@ -128,7 +128,7 @@ pub fn Shrew.choose_plant(self, days_left: DaysLeft, edit rng: Rng) -> PlantId {
     choices = planner.best_plants(@horizon(days_left)).map(plant => PlantId(plant))
   }
 
-  rng.choice(choices) else panic("some plant is the best")
+  rng.choice(choices) else never
 }
 
 // Takes the offer, decides whether to pay for it, and remembers the visit.

@@ -66,8 +66,7 @@ pub fn best_fit(visits: [Visit]) -> Habit {
   claim is_best_fit(result, visits)
   claim result == theory_of(visits)
 
-  candidates.min_by(habit => (mispredictions(habit, visits), habit.states.size))
-    else panic("there are no candidates")
+  candidates.min_by(habit => (mispredictions(habit, visits), habit.states.size)) else never
 }
 
 // A shrew has to form its theory before it replies, so the last reply mustn't matter to it.
