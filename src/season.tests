@@ -1,3 +1,4 @@
+import ./habit { candidates }
 import ./plant { NotEnoughNectar }
 
 // Plays a whole season. The player's offers are cut down to what it has.
@@ -91,4 +92,16 @@ test "one neighbor is shrewd and the other flawed, and either may be which" {
   }
 
   expect shrewd_plants.size == 2
+}
+
+// Players replay a season by its number. The spec doesn't fix the shrews' own numbers, so this only
+// records what they lead to today, and fails when a change of them alters the seasons.
+test "numbered seasons grow each plant as much as they used to" {
+  var totals = [0; 3]
+  for seed in 0..40 {
+    season = play_as(u64(seed), candidates[seed * 2 + 10].pattern)
+    for id, plant in season.plants { totals[id] += plant.growth() }
+  }
+
+  expect totals == [4186, 5125, 5089]
 }

@@ -126,3 +126,9 @@ test "whatever it's offered, a shrew follows its best plan unless it's exploring
     last_seen[plant] = day
   }
 }
+
+test "every shrew sometimes dashes to test a plant's patience" {
+  entries = answers(shrew_after(each(Character.all), "3d 0p 3p"), 3, 10)
+  expect entries.any(entry => entry.is_test and entry.visit.reply == :dash)
+  expect entries.count(entry => entry.is_test) < 50
+}
