@@ -3,8 +3,12 @@
 ## Open questions about the spec
 - **Which models are candidates?** The spec doesn't say. They are a fixed list of machines with one
   to four states, each of which can be told in a sentence. A plant that plays some other way gets
-  the nearest of them.
+  the nearest of them. The list has 54 of the 144 two-state machines, so it lacks, say, a plant that
+  switches between two offers at each dash. Listing them all would fit more players, but many would
+  have only a diagram and no sentence.
 - **What is "simpler"?** Here it means fewer states. If that ties too, the earlier in the list wins.
+- **Should a season that's cut short have a winner?** It does, so a player who's ahead on day 2 can
+  quit and be "the tallest pitcher on the ridge". The report could give no verdict before day 20.
 
 ## Rules that must always hold
 1. No plant gives more nectar than it has, and no drop appears or vanishes unaccounted for.
@@ -34,3 +38,5 @@
 - The seed gives one neighbor a shrewd habit and the other a flawed one. They treat each shrew
   separately, give what's left when they run low, and are revealed at the end.
 - `quit`, or the end of the input, ends the season there, prints the report and exits with 0.
+- Input that can't be read ends the game with a message and no report, and it exits with 1.
+- A line may be of any length, and is held in memory whole.

@@ -31,13 +31,15 @@ Answer each prompt with a number, `help` or `quit`. In the closing report, `2+` 
   pitcher, was drunk by a shrew or went to its leaves.
 - A plant's growth is 6 mm for each dropping that shrews paid it, and 1 mm for each drop that
   didn't fit.
-- A neighbor offers what its habit gives that shrew, or all that it has if that's less.
+- A neighbor offers what its habit gives that shrew, or all that it has if that's less. Looking
+  up which habit is whose is only tested.
 
 **Days and turns**
-- Each shrew makes just one visit a day, to the plant that it chose that morning. Unless you leave,
-  all 20 days are played.
-- You pour only the offer that was read from your latest line. Other lines and refused offers change
-  nothing. Reading a line as an offer is only tested.
+- Each shrew makes just one visit a day, to the plant that it chose that morning.
+- A season ends early just when you quit, or the input ends or can't be read. Otherwise all 20 days
+  are played, and the report is of the season that was played.
+- You pour only the offer that was read from the whole of your latest line. Other lines and refused
+  offers change nothing. Reading a line as an offer, or as `quit`, is only tested.
 
 **Shrews**
 - Shrews start with no memories. A visit is added, as it happened, to the visitor's record of that
@@ -52,11 +54,15 @@ Answer each prompt with a number, `help` or `quit`. In the closing report, `2+` 
 
 **The report**
 - The nickname, the sentence and the diagram that it gives for a shrew's theory of you are made from
-  that proved theory. The Neighbors line has its proved theory of each, under the right name.
-  Turning a theory into words, and printing the lines, are only tested.
+  that proved theory. The Neighbors line has its proved theory of each that it has met, under the
+  right name. Turning a theory into words, and printing the lines, are only tested.
+
+**Crashes**
+- In the game's own code, no index is out of range and no arithmetic overflows. The exceptions are
+  the counts of days and droppings, which are checked at run time, as is the depth of a plan.
 
 These proofs take the list of candidates, and each shrew's own numbers, such as how far it plans, as
-they are in the code. They don't say that the game never panics or always ends.
+they are in the code. They don't say that the game always ends, or that it has enough memory.
 
 ## What's only tested
 - That each of the 90 candidates offers what its sentence and its diagram say, for every way of
@@ -65,9 +71,8 @@ they are in the code. They don't say that the game never panics or always ends.
   first morning on: the standings, each visit, each look of surprise and the report. The habit
   that's revealed for a neighbor has to explain every offer that it made. The Tests line and the
   help text have tests of their own.
-- That shrews do test you now and then, and that one neighbor is shrewd and the other flawed.
-- The reading of what you type.
+- That each shrew does test you now and then, and that one neighbor is shrewd and the other flawed.
+- The shrews' own numbers, by the growth that they lead to in 40 recorded seasons.
+- The reading of what you type, and the error when it can't be read.
 - That a seed repeats its season. The compiler also checks that play uses no clock, and no chance
   but the seed's.
-
-Indexes and arithmetic that the compiler can't prove safe are checked at run time.
