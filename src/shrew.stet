@@ -111,6 +111,7 @@ pub proof fn nobody_pays_on_the_last_day(shrew: Shrew, entry: Entry) {
   require is_right_reply(shrew, 1, entry)
   claim entry.visit.reply == :dash
 
+  // With one visit left, no model makes paying worthwhile, so none can justify a test either.
   prove every rival in candidates { not would_pay(shrew, 1, entry.plant, rival) }
 }
 
