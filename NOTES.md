@@ -1,15 +1,5 @@
 # Notes
 
-## Open questions about the spec
-- **Which models are candidates?** The spec doesn't say. They are a fixed list of machines with one
-  to four states, each of which can be told in a sentence. A plant that plays some other way gets
-  the nearest of them. The list has 54 of the 144 two-state machines, so it lacks, say, a plant that
-  switches between two offers at each dash. Listing them all would fit more players, but many would
-  have only a diagram and no sentence.
-- **What is "simpler"?** Here it means fewer states. If that ties too, the earlier in the list wins.
-- **Should a season that's cut short have a winner?** It does, so a player who's ahead on day 2 can
-  quit and be "the tallest pitcher on the ridge". The report could give no verdict before day 20.
-
 ## Rules that must always hold
 1. No plant gives more nectar than it has, and no drop appears or vanishes unaccounted for.
 2. A shrew's theory of me is the candidate that mispredicts the fewest of my recorded offers, and
@@ -19,8 +9,15 @@
 5. My growth is exactly what my droppings and my spare nectar earned.
 6. A typo, or an offer that I can't afford, costs me nothing.
 7. The same seed and the same offers give the same season.
+8. I'm never told that I won, tied or lost a season that didn't reach day 20.
+9. A season that did reach day 20 always ends with a verdict, and that verdict agrees with the
+   heights in the table.
 
 ## Other rules
+- The candidates are a fixed list of 90 machines with one to four states, each of which can be told
+  in a sentence. A plant that plays some other way gets the nearest of them, since a theory that
+  can be told matters more than a closer fit.
+- "Simpler" means fewer states, and then the earlier in the list.
 - Each plant brews 5 drops at dawn and holds 9. A dropping is 6 mm of growth, and a drop that
   doesn't fit is 1 mm. Nectar that's still in the pitcher at the end is worth nothing.
 - There are four shrews, and each visits one plant a day, in a random order.
@@ -37,6 +34,10 @@
   except at its first meeting with me.
 - The seed gives one neighbor a shrewd habit and the other a flawed one. They treat each shrew
   separately, give what's left when they run low, and are revealed at the end.
-- `quit`, or the end of the input, ends the season there, prints the report and exits with 0.
+- `quit`, `q` or the end of the input ends the season there, prints the report and exits with 0.
+- If that's before day 20, the report's last line gives my own growth and no verdict, whether I'm
+  ahead, level or behind: "You grew 6 mm. The season was cut short, so there is no winner."
+- Leaving at one of day 20's prompts still gets the verdict, since the heights are final by then.
+  A `quit` that's still waiting in the input when the season ends has no effect.
 - Input that can't be read ends the game with a message and no report, and it exits with 1.
 - A line may be of any length, and is held in memory whole.
