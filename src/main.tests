@@ -5,9 +5,9 @@ import ./spectator
 
 fn with_tool(scene: fn()) { scenarios.run(main, autostart: false, scene) }
 
-// What season 7 prints when the player types this.
-fn transcript(input: [u8]) -> Text {
-  outcome = run_command("--seed 7", input: input)
+// What a season prints when the player types this.
+fn transcript(input: [u8], seed: u64 = 7) -> Text {
+  outcome = run_command("--seed {seed}", input: input)
   expect outcome.exit_code == 0 and outcome.stderr == ""
   outcome.stdout
 }
@@ -48,7 +48,7 @@ test "the report counts what was given and gained" with scenarios {
       Rajah      19           39          9            9   63 mm
       Lowii       7            0          2           41   53 mm
 
-      You grew 50 mm. You are in the shade of both your neighbors.
+      You grew 50 mm. The season was cut short, so there is no winner.
       """)
   })
 }
@@ -59,6 +59,52 @@ test "a season ends after its last day, or when the player leaves" with scenario
     expect ending(transcript("")).starts_with(" ON DAY 1\n")
     expect transcript("3\n QUIT \n3\n3\n") == transcript("3\n")
   })
+}
+
+// Each digit is an offer, on a line of its own.
+fn offer_lines(digits: Str) -> Text { digits.char_list().map(digit => "{digit}\n").join("") }
+
+// The player makes these offers and then leaves, in each of the ways that there are.
+fn expect_ending(seed: u64, offers: Str, day: Int, heights: [Int], last_line: Str) {
+  printed = transcript(offer_lines(offers), seed)
+  for leaving in ["quit\n", "q\n"] {
+    expect transcript(offer_lines(offers) + leaving, seed) == printed
+  }
+
+  lines = ending(printed).lines()
+  expect lines[0] == " ON DAY {day}"
+  for id, height in heights { expect lines.last_items(5)[id].ends_with(" {height} mm") }
+  expect lines.last() == last_line
+  spectator.watch(printed, offers.bytes.map(digit => Offer(digit - '0')))
+}
+
+const no_winner = "The season was cut short, so there is no winner."
+
+test "a season that's cut short has no winner, if the player is ahead, level or behind"
+    with scenarios {
+  with_tool(() => {
+    expect_ending(7, "3", 2, [6, 1, 1], "You grew 6 mm. {no_winner}")
+    expect_ending(7, "", 1, [0, 0, 0], "You grew 0 mm. {no_winner}")
+    expect_ending(1, "0000", 8, [31, 47, 44], "You grew 31 mm. {no_winner}")
+  })
+}
+
+test "leaving on day 19 gets no verdict, and leaving on day 20 gets the final one" with scenarios {
+  offers = "3333131113313313313203313333"
+  won = "You grew 131 mm. You are the tallest pitcher on the ridge!"
+  with_tool(() => {
+    expect_ending(0, offers, 19, [124, 100, 106], "You grew 124 mm. {no_winner}")
+    expect_ending(0, offers + "13", 20, [131, 108, 108], won)
+
+    // This answers the last prompt too.
+    expect_ending(0, offers + "130", 20, [131, 108, 108], won)
+  })
+}
+
+// The last visit to this player is on day 18, so the line after its offer is never read.
+test "a quit that's still waiting when the season ends has no effect" with scenarios {
+  lost = "You grew 103 mm. You are in the shade of both your neighbors."
+  with_tool(() => expect_ending(1, "0".repeat(13), 20, [103, 179, 107], lost))
 }
 
 test "a typo or a call for help costs nothing" with scenarios {

@@ -33,7 +33,7 @@ pub fn lines(season: Season) -> List<Text> {
 
   lines.push("")
   for line in growth_table(season).lines() { lines.push(line) }
-  lines + ["", verdict(season.plants.map(plant => plant.growth()))]
+  lines + ["", last_line(season)]
 }
 
 fn summary(plant: PlantId, habit: Habit) -> Text {
@@ -132,6 +132,14 @@ fn growth_table(season: Season) -> Text {
   }
 
   unicode.format_table(rows, [:left, :right, :right, :right, :right, :right])
+}
+
+// The heights are final from the last day's dawn, so the player needn't see that day out.
+fn last_line(season: Season) -> Text {
+  growths = season.plants.map(plant => plant.growth())
+  if season.is_over() { return verdict(growths) }
+
+  "You grew {growths[player]} mm. The season was cut short, so there is no winner."
 }
 
 fn verdict(growths: [Int]) -> Text {

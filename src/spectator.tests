@@ -231,7 +231,9 @@ fn Spectator.read_growth(edit self) {
   own = @accounts[0].growth
   taller = max(@accounts[1].growth, @accounts[2].growth)
   shorter = min(@accounts[1].growth, @accounts[2].growth)
-  standing = if own > taller {
+  standing = if @day < 20 {
+    "The season was cut short, so there is no winner."
+  } else if own > taller {
     "You are the tallest pitcher on the ridge!"
   } else if own == taller {
     "You tie for tallest on the ridge."
