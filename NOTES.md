@@ -39,5 +39,6 @@
   ahead, level or behind: "You grew 6 mm. The season was cut short, so there is no winner."
 - Leaving at one of day 20's prompts still gets the verdict, since the heights are final by then.
   A `quit` that's still waiting in the input when the season ends has no effect.
-- Input that can't be read ends the game with a message and no report, and it exits with 1.
+- Input that can't be read ends the game with a message, and it exits with 1. There's no report
+  before day 20. On day 20 the report comes first, because of rule 9.
 - A line may be of any length, and is held in memory whole.

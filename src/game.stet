@@ -27,13 +27,27 @@ pub fn play(seed: u64) uses Console, Stdin, files.read {
   claim before Season.new(used_seed) { used_seed == seed }
   claim if succeeds { report.lines called }
   claim before report.lines(reported) {
-    any play_days(played, _) returned _ { identical(reported, played) }
-      and (has_player_left() or (reported.day == 20 and is_day_done(reported)))
+    (any play_days(played, _) returned _ { identical(reported, played) }
+        and (has_player_left() or (reported.day == 20 and is_day_done(reported))))
+      or any play_days(played, _) failed _ { identical(reported, played) and played.day == 20 }
   }
+
+  // A failed read is always an error, but on day 20 the report comes first.
+  claim fails == (play_days failed _)
+  claim not any play_days(played, _) failed _ { played.day == 20 } or report.lines called
 
   var season = Season(seed), input = io.stdin()
   Console.print(narration.opening(seed))
-  play_days(edit season, edit input)
+  play_days(edit season, edit input) catch e {
+    // A season that has reached its last day is owed its verdict, even if the input then breaks.
+    if season.is_over() { print_report(season) }
+    fail e
+  }
+
+  print_report(season)
+}
+
+fn print_report(season: Season) {
   for line in report.lines(season) { Console.print(line) }
 }
 

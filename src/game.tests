@@ -45,3 +45,34 @@ test "a read that fails is an error, and not the player leaving" with Stdin = Fa
   Stdin.read_into.answer_next(:failed(:denied))
   expect play(7) fails io.Error { reason: :denied, .. }
 }
+
+// Fails where the input around it would end.
+type BreakingStdin {}
+
+BreakingStdin is Stdin {
+  fn read_into(self, edit into: [u8]) -> Stdin.read_into {
+    answer = Stdin.read_into(edit into)
+    if answer is :closed { :failed(:denied) } else { answer }
+  }
+
+  forward read, open_file, stat_file
+}
+
+// Plays season 0 with an offer for each digit, and then a read fails.
+fn play_until_input_breaks(offers: Str) {
+  with Stdin = FakeStdin.new(offers.bytes.flat_map(digit => [digit, '\n'])) {
+    with Stdin = BreakingStdin {} { expect play(0) fails io.Error { reason: :denied, .. } }
+  }
+}
+
+test "a read that fails on day 19 gets no report" {
+  play_until_input_breaks("3333131113313313313203313333")
+  expect Console.print.calls.any(call => call.args.t.starts_with("Day 19 "))
+  expect Console.print.calls.last()?.args.t == "    You have 9 drops. Your offer? (0-3)"
+}
+
+test "a read that fails on day 20 is still an error, but the verdict comes first" {
+  play_until_input_breaks("333313111331331331320331333313")
+  expect Console.print.calls.last()?.args.t
+    == "You grew 131 mm. You are the tallest pitcher on the ridge!"
+}
