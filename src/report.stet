@@ -10,6 +10,19 @@ import ./theory { mispredictions }
 const neighbors: [PlantId; 2] = [1, 2]
 const scheme_length = 6
 
+// The verdict that the player is due for these heights.
+spec fn standing_among(own: Int, rajah: Int, lowii: Int) -> Str {
+  if own > max(rajah, lowii) {
+    "You are the tallest pitcher on the ridge!"
+  } else if own == max(rajah, lowii) {
+    "You tie for tallest on the ridge."
+  } else if own >= min(rajah, lowii) {
+    "One neighbor has outgrown you."
+  } else {
+    "You are in the shade of both your neighbors."
+  }
+}
+
 pub fn lines(season: Season) -> List<Text> {
   // After three lines of heading come the shrews' opinions, whole and in order.
   claim (
@@ -24,6 +37,23 @@ pub fn lines(season: Season) -> List<Text> {
 
   claim result.has("  {summary(1, season.neighbor_habit(1))}")
   claim result.has("  {summary(2, season.neighbor_habit(2))}")
+
+  // The last line has a verdict just if the season reached day 20.
+  spec own = season.plants[player].growth()
+  spec standing = standing_among(own, season.plants[1].growth(), season.plants[2].growth())
+  claim if season.day == 20 {
+    result.last() == "You grew {own} mm. {standing}"
+  } else {
+    result.last() == "You grew {own} mm. The season was cut short, so there is no winner."
+  }
+
+  // The table is made from the same heights, each beside its own plant's name.
+  claim before unicode.format_table(rows, _) {
+    rows.size == 1 + plant_count and every id in 0..plant_count {
+      rows[1 + id].first() == "{plant_name(id)}"
+        and rows[1 + id].last() == "{season.plants[id].growth()} mm"
+    }
+  }
 
   var lines: List<Text> = ["", "THE SEASON ENDS ON DAY {season.day}", ""]
   for shrew in season.shrews { lines.append(opinion(shrew) + [""]) }

@@ -3,7 +3,8 @@ import random { Rng }
 import ./habit { Habit, Offer, Pattern, offer_after }
 import ./plant { Plant, season_days }
 import ./shrew {
-  Character, DaysLeft, Entry, PlantId, Shrew, is_right_plant, is_right_reply, plant_count,
+  Character, DaysLeft, Entry, PlantId, Shrew, is_right_plant, is_right_reply,
+  nobody_pays_on_the_last_day, plant_count,
 }
 
 pub const player: PlantId = 0
@@ -182,9 +183,15 @@ pub fn Season.serve(edit self, trip: Trip, offer: Offer) -> Entry {
 
   claim @day == old @day and @neighbor_habits == old @neighbor_habits
 
+  // The heights are final from day 20's dawn, so leaving on that day can't change the verdict.
+  claim if @day == 20 {
+    every id in 0..plant_count { @plants[id].growth() == (old @plants[id]).growth() }
+  }
+
   days_left = @days_left()
   @plants[trip.plant].pour(offer)
   entry = @shrews[trip.shrew].drink(trip.plant, offer, days_left, edit @rng)
+  proof if days_left == 1 { nobody_pays_on_the_last_day(old @shrews[trip.shrew], entry) }
   if entry.visit.reply == :pay { @plants[trip.plant].catch_dropping() }
   entry
 }
