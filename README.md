@@ -10,8 +10,11 @@ you.
     tmp/main             # plays a new season
     tmp/main --seed 7    # plays season 7, which goes the same way for the same offers
 
-Answer each prompt with a number, `help` or `quit`. In the closing report, `2+` is a visit that got
-2 drops and was paid for, `2-` is one that wasn't, and `!` marks an offer that the theory gets wrong:
+Answer each prompt with a number, `help` or `quit`. If you leave before day 20, you still get the
+report, but the season has no winner.
+
+In the closing report, `2+` is a visit that got 2 drops and was paid for, `2-` is one that wasn't,
+and `!` marks an offer that the theory gets wrong:
 
     Tansy thinks you are FIRM BUT FAIR.
       Theory     3, but 0 after each dash
@@ -56,6 +59,12 @@ Answer each prompt with a number, `help` or `quit`. In the closing report, `2+` 
 - The nickname, the sentence and the diagram that it gives for a shrew's theory of you are made from
   that proved theory. The Neighbors line has its proved theory of each that it has met, under the
   right name. Turning a theory into words, and printing the lines, are only tested.
+- If the season didn't reach day 20, the report's last line gives your growth, and says that there
+  is no winner.
+- If it did, a report is made, even if you leave or the input can't be read on that day. Its last
+  line gives your growth, and the verdict that fits the three heights that the table is made from.
+  Laying out the table, and that no other line names a winner, are only tested.
+- No visit on day 20 changes any plant's height, so leaving on that day can't change the verdict.
 
 **Crashes**
 - In the game's own code, no index is out of range and no arithmetic overflows. The exceptions are
