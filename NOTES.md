@@ -8,10 +8,14 @@
 4. A shrew that isn't exploring or testing makes the best move that its theories allow.
 5. My growth is exactly what my droppings and my spare nectar earned.
 6. A typo, or an offer that I can't afford, costs me nothing.
-7. The same seed and the same offers give the same season.
+7. The same seed and the same offers give the same season, whatever I study or look up.
 8. I'm never told that I won, tied or lost a season that didn't reach day 20.
 9. A season that did reach day 20 always ends with a verdict, and that verdict agrees with the
    heights in the table.
+10. A study tells the truth. The visitor takes up the theory shown for my offer, and makes the reply
+    shown unless it's testing, and then I'm told.
+11. I never see into more than one shrew's mind in a day. That's about studies: a look of surprise
+    uses up nothing, and the closing report still gives all four theories.
 
 ## Other rules
 - The candidates are a fixed list of 90 machines with one to four states, each of which can be told
@@ -32,6 +36,21 @@
 - A shrew can't tell an empty pitcher from a punishment. It records what it was given.
 - A shrew looks delighted or put out when an offer is above or below what its theory predicted,
   except at its first meeting with me.
+- `study`, `study NAME` and `notes` work at any prompt, cost no nectar, and are followed by the
+  prompt again. Case, and spaces or tabs around or between the words, don't matter. There are no
+  short forms. Anything else, such as `study Rajah` or `notes pip`, is a typo and uses up no study.
+- A study gives what the shrew believes now, in the report's words, from the visits printed so far.
+  "Expects" is what its theory predicts for my next offer to it, whatever my pitcher holds. A shrew
+  that has never drunk from me "has no theory of you yet".
+- A study of the visitor, by name or not, adds a row for each offer that I can afford: the reply
+  that it would plan if it weren't testing, and its theory once it has seen that offer. "The same"
+  means the very theory on the Theory line, so a stranger's rows never say it.
+- "Moss was testing you." follows a test only if I saw those rows at that visit. A study earlier in
+  the day, before the shrew came to me, doesn't count.
+- I may study the day's shrew as often as I like that day. Asking for another prints only "You have
+  already studied Burr today." A day's study that I don't use is lost.
+- `notes` has no limit. It prints every visit so far in twelve lines: Pip, Tansy, Burr and Moss, each
+  at the three plants.
 - The seed gives one neighbor a shrewd habit and the other a flawed one. They treat each shrew
   separately, give what's left when they run low, and are revealed at the end.
 - `quit`, `q` or the end of the input ends the season there, prints the report and exits with 0.
