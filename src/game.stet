@@ -6,11 +6,12 @@ import ./plant { NotEnoughNectar }
 import ./report
 import ./season { Season, Trip, has_visited_today, is_day_done, player, shrew_count }
 
-type Command = offer(Offer) | help | quit
+type Command = offer(Offer) | notes | help | quit
 
 fn parse_command(line: [u8]) -> Command? {
   word = (try line.utf8()).trim().lower_ascii()
   match word {
+    "notes" => :notes
     "help" | "h" | "?" => :help
     "quit" | "q" => :quit
     else => :offer(try Offer.of(try word.parse_digits(10)))
@@ -127,7 +128,7 @@ fn host(edit season: Season, trip: Trip, edit input: io.Reader) -> Hosting {
     served_trip == trip and was_just_typed(:offer(offer))
   }
 
-  // Typos, calls for help and refused offers leave no trace, however many there are.
+  // Typos, notes, calls for help and refused offers leave no trace, however many there are.
   claim before Season.serve(current, _, _) { identical(current, old season) }
   claim if fails or result == :left { identical(season, old season) }
   claim if succeeds and result == :served { is_one_visit_later(old season, season, trip.shrew) }
@@ -142,6 +143,7 @@ fn host(edit season: Season, trip: Trip, edit input: io.Reader) -> Hosting {
     line = input.read_line() else return :left
     match parse_command(line) {
       none => Console.print(narration.not_understood)
+      some(:notes) => for row in narration.notes(season) { Console.print(row) }
       some(:help) => Console.print(narration.rules())
       some(:quit) => return :left
       some(:offer(offer)) => {

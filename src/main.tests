@@ -1,7 +1,7 @@
 // These tests run the real main on a simulated machine.
 import server/scenarios { becomes_true, run_command, start_command }
 import ./habit { Offer }
-import ./spectator
+import ./spectator { Request }
 
 fn with_tool(scene: fn()) { scenarios.run(main, autostart: false, scene) }
 
@@ -75,7 +75,7 @@ fn expect_ending(seed: u64, offers: Str, day: Int, heights: [Int], last_line: St
   expect lines[0] == " ON DAY {day}"
   for id, height in heights { expect lines.last_items(5)[id].ends_with(" {height} mm") }
   expect lines.last() == last_line
-  spectator.watch(printed, offers.bytes.map(digit => Offer(digit - '0')))
+  spectator.watch(printed, offers.bytes.map(digit => Request.offer(Offer(digit - '0'))))
 }
 
 const no_winner = "The season was cut short, so there is no winner."
@@ -120,6 +120,7 @@ test "the rules are told at the start and on request, with the game's real numbe
     "Offer each visitor 0 to 3 drops.",
     "A dropping grows you 6 mm.",
     "You brew 5 drops a day and hold 9. Each drop that won't fit grows you 1 mm.",
+    "- Type notes to see every visit so far, shrew by shrew.\n- Type help ",
   )
   with_tool(() => {
     expect transcript("").count(rule) == 1
@@ -205,10 +206,15 @@ test "the report agrees with what the player saw happen" (seed: u8, offers: [Typ
   })
 }
 
+// Returns what the game printed, once the spectator has agreed with it.
+fn watch_requests(seed: u64, typed: [Request]) -> Text {
+  printed = transcript(typed.map(request => request.line()).join(""), seed)
+  spectator.watch(printed, typed)
+  printed
+}
+
 fn watch_game(seed: u64, typed: [Offer]) {
-  outcome = run_command("--seed {seed}", input: typed.map(offer => "{offer}\n").join(""))
-  expect outcome.exit_code == 0 and outcome.stderr == ""
-  spectator.watch(outcome.stdout, typed)
+  _ = watch_requests(seed, typed.map(offer => Request.offer(offer)))
 }
 
 // Enough offers for a whole season, since each round ends with one that any plant can afford.
@@ -225,4 +231,52 @@ test "a spectator agrees with every line of a whole season" with scenarios {
 test "a spectator agrees with any season, wherever the input ends" (seed: u64, typed: List<Offer>)
     with scenarios {
   with_tool(() => watch_game(seed, typed))
+}
+
+test "the notes have every visit so far, shrew by shrew" with scenarios {
+  with_tool(() => {
+    expect transcript(offer_lines("333311133333203") + "notes\n").contains("""
+      * Burr is back. Record: 3- 1+ 3+ 3+
+          You have 7 drops. Your offer? (0-3)
+          Pip    You    3- 1-
+                 Rajah  3- 1- 1+ 3-
+                 Lowii  0- 0-
+          Tansy  You    3- 1+ 3+ 0+
+                 Rajah  3- 1-
+                 Lowii  0- 0+
+          Burr   You    3- 1+ 3+ 3+
+                 Rajah  3- 1-
+                 Lowii  0- 0+
+          Moss   You    3+ 3+ 3+ 2+ 3-
+                 Rajah  3- 1-
+                 Lowii  0-
+          You have 7 drops. Your offer? (0-3)
+      """)
+  })
+}
+
+// What's left of a game without the prompts, and all else that's indented like them. That still has
+// every morning, every neighbor's visit, each record that a visitor comes with, and the report.
+fn outline(printed: Str) -> Text {
+  (days, _) = printed.cut_text("THE SEASON ENDS")
+  days.lines().filter(line => not line.starts_with("    ")).join("\n") + ending(printed)
+}
+
+// The spectator agrees with the game, and it's the season that the offers alone would have given.
+fn expect_true_and_harmless(seed: u64, typed: [Request]) {
+  offers = typed.filter(request => request is :offer(_)).map(request => request.line()).join("")
+  expect outline(watch_requests(seed, typed)) == outline(transcript(offers, seed))
+}
+
+test "whatever the player looks at is true, and changes nothing" (seed: u64, typed: List<Request>)
+    with scenarios {
+  with_tool(() => expect_true_and_harmless(seed, typed))
+}
+
+test "looking before every offer of a whole season is true, and changes nothing" with scenarios {
+  looks: List<Request> = [:notes]
+  round: List<Offer> = each([3, 2, 1], [3, 3, 3, 3, 1, 3])
+  seed = each(0..2)
+  typed = all_season(round).flat_map(offer => looks + [:offer(offer)])
+  with_tool(() => expect_true_and_harmless(u64(seed), typed))
 }

@@ -2,7 +2,7 @@
 import ./habit { Offer, Visit, max_offer }
 import ./plant { Plant, capacity, drops_per_day, mm_per_dropping, season_days }
 import ./season { Season, player }
-import ./shrew { Character, Entry, PlantId, Shrew }
+import ./shrew { Character, Entry, PlantId, Shrew, plant_count }
 
 pub const lonely_day = "  Nobody comes to your pitcher today."
 pub const cannot_afford = "    You don't have that much nectar."
@@ -45,6 +45,7 @@ pub fn rules() -> Text {
     - You brew {drops_per_day} drops a day and hold {capacity}. Each drop that won't fit grows you 1 mm.
     - Shrews don't gossip. Each knows only how you have treated it.
     - In a record, 2+ means that it drank 2 and paid, and 2- that it dashed.
+    - Type notes to see every visit so far, shrew by shrew.
     - Type help to see this again, or quit to end the season early.
     """
 }
@@ -66,6 +67,18 @@ pub fn elsewhere(shrew: Shrew, entry: Entry) -> Text {
 
 pub fn shorthand(visit: Visit) -> Text {
   "{visit.offer}{match visit.reply { :pay => "+"; :dash => "-" }}"
+}
+
+// Every visit so far, in a line for each shrew at each plant.
+pub fn notes(season: Season) -> List<Text> {
+  season.shrews.flat_map(shrew => List.filled_by(plant_count, plant => note(shrew, plant)))
+}
+
+fn note(shrew: Shrew, plant: PlantId) -> Text {
+  name = if plant == player { shrew.character.title } else { "" }
+  record = shrew.record(plant)
+  visits = if record.is_empty() { "none" } else { record.map(visit => shorthand(visit)).join(" ") }
+  "    {name.pad_end(7)}{plant_name(plant).pad_end(7)}{visits}"
 }
 
 pub fn arrival(shrew: Shrew) -> Text {

@@ -19,16 +19,26 @@ table Regular | title: Str | sketch: Str           | paying: Str     | dashing: 
 data Account { nectar: Int = 0, spare: Int = 0, growth: Int = 0 }
 data Sighting { shrew: Regular, plant: Int, visit: Visit, nectar_before: Int }
 
+// A line that the player types.
+pub type Request = offer(Offer) | notes
+
+pub fn Request.line(self) -> Text {
+  match self {
+    :offer(offer) => "{offer}\n"
+    :notes => "notes\n"
+  }
+}
+
 type Spectator {
-  unread: List<Text>,    // the next line is last
-  untyped: List<Offer>,  // the next offer is last
+  unread: List<Text>,      // the next line is last
+  untyped: List<Request>,  // the next request is last
   day: Int = 0,
   accounts: [Account; 3] = [Account {}; 3],
   sightings: List<Sighting> = [],
 }
 
-// The game that printed this was given these offers, one to a line, and then its input ended.
-pub fn watch(transcript: Str, typed: [Offer]) {
+// The game that printed this was given these lines, and then its input ended.
+pub fn watch(transcript: Str, typed: [Request]) {
   lines = transcript.lines()
   start = lines.find_where(line => line.starts_with("Day ")) else panic("no first day")
   var spectator = Spectator {
@@ -140,9 +150,21 @@ fn Spectator.accepted_offer(edit self) -> Offer? {
   choices = ["only 0", "0-1", "0-2", "0-3"][min(nectar, 3)]
   loop {
     @read(["    You have {drops(nectar)}. Your offer? ({choices})"])
-    offer = try @untyped.pop()
-    if offer <= nectar { return offer }
-    @read(["    You don't have that much nectar."])
+    match try @untyped.pop() {
+      :offer(offer) if offer <= nectar => return offer
+      :offer(_) => @read(["    You don't have that much nectar."])
+      :notes => @read_notes()
+    }
+  }
+}
+
+fn Spectator.read_notes(edit self) {
+  for shrew in Regular.all {
+    headings = ["{shrew.title.pad_end(5)}  You  ", "       Rajah", "       Lowii"]
+    for plant, heading in headings {
+      record = @record(shrew, plant)
+      @read(["    {heading}  {if record.is_empty() { "none" } else { shorthand(record) }}"])
+    }
   }
 }
 
