@@ -5,12 +5,20 @@ import ./narration
 import ./plant { NotEnoughNectar }
 import ./report
 import ./season { Season, Trip, has_visited_today, is_day_done, player, shrew_count }
+import ./shrew { Character }
+import ./study
 
-type Command = offer(Offer) | notes | help | quit
+// A study with no name is of the visitor.
+type Command = offer(Offer) | study(Character?) | notes | help | quit
 
 fn parse_command(line: [u8]) -> Command? {
   word = (try line.utf8()).trim().lower_ascii()
+  if word.strip_prefix("study") is some(rest) and not rest.is_empty() and rest[0].is_space() {
+    return :study(try Character.from_name(rest.trim()))
+  }
+
   match word {
+    "study" => :study(none)
     "notes" => :notes
     "help" | "h" | "?" => :help
     "quit" | "q" => :quit
@@ -48,8 +56,10 @@ pub fn play(seed: u64) uses Console, Stdin, files.read {
   print_report(season)
 }
 
-fn print_report(season: Season) {
-  for line in report.lines(season) { Console.print(line) }
+fn print_report(season: Season) { print_lines(report.lines(season)) }
+
+fn print_lines(lines: [Text]) {
+  for line in lines { Console.print(line) }
 }
 
 // Returns when the season is over, or the player leaves.
@@ -66,6 +76,7 @@ fn play_days(edit season: Season, edit input: io.Reader) {
     invariant is_day_done(season)
 
     trips = season.dawn()
+    var studied: Character? = none  // This is kept out of the season, which looking never changes.
     Console.print("")
     Console.print(narration.morning(season))
     for at, trip in trips {
@@ -76,7 +87,7 @@ fn play_days(edit season: Season, edit input: io.Reader) {
 
       if trip.plant != player {
         visit_neighbor(edit season, trip)
-      } else if host(edit season, trip, edit input) == :left {
+      } else if host(edit season, trip, edit studied, edit input) == :left {
         return
       }
     }
@@ -119,8 +130,14 @@ spec fn has_player_left() -> Bool {
   last io.Reader.read_line returned none or was_just_typed(:quit)
 }
 
-// Asks until the player makes an offer that the plant can afford, or leaves.
-fn host(edit season: Season, trip: Trip, edit input: io.Reader) -> Hosting {
+// Asks until the player makes an offer that the plant can afford, or leaves. `studied` is the
+// shrew that the player has studied today.
+fn host(
+  edit season: Season,
+  trip: Trip,
+  edit studied: Character?,
+  edit input: io.Reader,
+) -> Hosting {
   proved require trip.plant == player and not has_visited_today(season, trip.shrew)
 
   // The only offer that's ever poured is the one on the line that was just typed.
@@ -128,7 +145,7 @@ fn host(edit season: Season, trip: Trip, edit input: io.Reader) -> Hosting {
     served_trip == trip and was_just_typed(:offer(offer))
   }
 
-  // Typos, notes, calls for help and refused offers leave no trace, however many there are.
+  // Typos, studies, notes, help and refused offers leave no trace, however many there are.
   claim before Season.serve(current, _, _) { identical(current, old season) }
   claim if fails or result == :left { identical(season, old season) }
   claim if succeeds and result == :served { is_one_visit_later(old season, season, trip.shrew) }
@@ -143,7 +160,17 @@ fn host(edit season: Season, trip: Trip, edit input: io.Reader) -> Hosting {
     line = input.read_line() else return :left
     match parse_command(line) {
       none => Console.print(narration.not_understood)
-      some(:notes) => for row in narration.notes(season) { Console.print(row) }
+      some(:study(named)) => {
+        subject = named else visitor.character
+        if studied is some(earlier) and earlier != subject {
+          Console.print(narration.already_studied(earlier))
+          continue
+        }
+
+        studied = subject
+        print_lines(study.beliefs(season.shrews[Int(subject)]))
+      }
+      some(:notes) => print_lines(narration.notes(season))
       some(:help) => Console.print(narration.rules())
       some(:quit) => return :left
       some(:offer(offer)) => {

@@ -1,20 +1,33 @@
 import system { FakeStdin }
 
 test parse_command {
-  "0"         => :offer(0)
-  " 3\t"      => :offer(3)
-  "02"        => :offer(2)
-  "Help"      => :help
-  " QUIT "    => :quit
-  "4"         => none
-  "256"       => none
-  "-0"        => none
-  "1.5"       => none
-  "2 2"       => none
-  "quite"     => none
-  " Notes "   => :notes
-  "note"      => none
-  "notes pip" => none
+  "0"              => :offer(0)
+  " 3\t"           => :offer(3)
+  "02"             => :offer(2)
+  "Help"           => :help
+  " QUIT "         => :quit
+  "4"              => none
+  "256"            => none
+  "-0"             => none
+  "1.5"            => none
+  "2 2"            => none
+  "quite"          => none
+  " Notes "        => :notes
+  "note"           => none
+  "notes pip"      => none
+  " STUDY "        => :study(none)
+  "study pip"      => :study(:pip)
+  "Study  TANSY"   => :study(:tansy)
+  " study\tburr "  => :study(:burr)
+  "study Moss"     => :study(:moss)
+  "study Rajah"    => none
+  "study you"      => none
+  "study p"        => none
+  "study 0"        => none
+  "study pip moss" => none
+  "studypip"       => none
+  "studyé"         => none
+  "pip"            => none
 }
 
 // A slip of the finger mustn't pour nectar or end the season.
@@ -38,7 +51,7 @@ test "no line of two bytes is taken for a command, unless it spells one" {
 }
 
 test "a command with anything after it is a typo, however far along the line that is" {
-  command = each("0", "3", "q", "quit", "help", "notes")
+  command = each("0", "3", "q", "quit", "help", "notes", "study", "study pip")
   gap = " ".repeat(each(1, 100, 100_000))
   expect parse_command("{gap}{command}{gap}") == parse_command(command)
   expect parse_command("{command}{gap}x") is none

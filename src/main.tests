@@ -120,6 +120,7 @@ test "the rules are told at the start and on request, with the game's real numbe
     "Offer each visitor 0 to 3 drops.",
     "A dropping grows you 6 mm.",
     "You brew 5 drops a day and hold 9. Each drop that won't fit grows you 1 mm.",
+    "dashed.\n- Type study to read a visitor's mind, or study NAME. You get one shrew a day.\n",
     "- Type notes to see every visit so far, shrew by shrew.\n- Type help ",
   )
   with_tool(() => {
@@ -255,6 +256,24 @@ test "the notes have every visit so far, shrew by shrew" with scenarios {
   })
 }
 
+test "a shrew that's elsewhere can be studied, and then no other until the next day"
+    with scenarios {
+  with_tool(() => {
+    printed = transcript(offer_lines("33331113333320") + "study tansy\nstudy\n3\nstudy pip\n")
+    expect printed.contains("""
+      * Moss is back. Record: 3+ 3+ 3+ 2+
+          You have 5 drops. Your offer? (0-3)
+          Tansy thinks you are A METRONOME, and expects 3 drops.
+            Theory     3 and 0 by turns, paid or not (1 wrong)
+            Neighbors  Rajah is firm but fair, and Lowii is a miser
+          You have 5 drops. Your offer? (0-3)
+          You have already studied Tansy today.
+          You have 5 drops. Your offer? (0-3)
+      """)
+    expect printed.contains("    Pip thinks you are FIRM BUT FAIR, and expects 1 drop.")
+  })
+}
+
 // What's left of a game without the prompts, and all else that's indented like them. That still has
 // every morning, every neighbor's visit, each record that a visitor comes with, and the report.
 fn outline(printed: Str) -> Text {
@@ -274,7 +293,8 @@ test "whatever the player looks at is true, and changes nothing" (seed: u64, typ
 }
 
 test "looking before every offer of a whole season is true, and changes nothing" with scenarios {
-  looks: List<Request> = [:notes]
+  // Whichever study comes first takes the day's one shrew.
+  looks: List<Request> = each([:study(none), :study(:pip), :notes], [:study(:burr), :study(none)])
   round: List<Offer> = each([3, 2, 1], [3, 3, 3, 3, 1, 3])
   seed = each(0..2)
   typed = all_season(round).flat_map(offer => looks + [:offer(offer)])

@@ -45,6 +45,7 @@ pub fn rules() -> Text {
     - You brew {drops_per_day} drops a day and hold {capacity}. Each drop that won't fit grows you 1 mm.
     - Shrews don't gossip. Each knows only how you have treated it.
     - In a record, 2+ means that it drank 2 and paid, and 2- that it dashed.
+    - Type study to read a visitor's mind, or study NAME. You get one shrew a day.
     - Type notes to see every visit so far, shrew by shrew.
     - Type help to see this again, or quit to end the season early.
     """
@@ -94,6 +95,10 @@ pub fn arrival(shrew: Shrew) -> Text {
 pub fn prompt(plant: Plant) -> Text {
   choices = if plant.nectar == 0 { "only 0" } else { "0-{plant.largest_offer()}" }
   "    You have {drops(plant.nectar)}. Your offer? ({choices})"
+}
+
+pub fn already_studied(character: Character) -> Text {
+  "    You have already studied {character.title} today."
 }
 
 // `shrew` is the visitor before it saw the offer.

@@ -133,7 +133,7 @@ fn tests(shrew: Shrew) -> Text {
   "  Tests      {if parts.is_empty() { "none" } else { parts.join(", ") }}"
 }
 
-fn comparison(shrew: Shrew) -> Text {
+pub fn comparison(shrew: Shrew) -> Text {
   claim result
     == "  Neighbors  Rajah is {impression(shrew, 1)}, and Lowii is {impression(shrew, 2)}"
 

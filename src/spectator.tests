@@ -9,22 +9,24 @@ import ./theory { best_fit }
 
 const plant_names: [Str; 3] = ["You", "Rajah", "Lowii"]
 
-table Regular | title: Str | sketch: Str           | paying: Str     | dashing: Str {
-  pip         | "Pip"      | "young and hasty"     | "squats"        | "bolts"
-  tansy       | "Tansy"    | "a born schemer"      | "deigns to sit" | "slinks off"
-  burr        | "Burr"     | "terrified of eagles" | "dares to sit"  | "flees"
-  moss        | "Moss"     | "old and trusting"    | "settles down"  | "ambles off"
+pub table Regular | title: Str | sketch: Str           | paying: Str     | dashing: Str {
+  pip             | "Pip"      | "young and hasty"     | "squats"        | "bolts"
+  tansy           | "Tansy"    | "a born schemer"      | "deigns to sit" | "slinks off"
+  burr            | "Burr"     | "terrified of eagles" | "dares to sit"  | "flees"
+  moss            | "Moss"     | "old and trusting"    | "settles down"  | "ambles off"
 }
 
 data Account { nectar: Int = 0, spare: Int = 0, growth: Int = 0 }
 data Sighting { shrew: Regular, plant: Int, visit: Visit, nectar_before: Int }
 
 // A line that the player types.
-pub type Request = offer(Offer) | notes
+pub type Request = offer(Offer) | study(Regular?) | notes
 
 pub fn Request.line(self) -> Text {
   match self {
     :offer(offer) => "{offer}\n"
+    :study(none) => "study\n"
+    :study(some(shrew)) => "study {shrew.title}\n"
     :notes => "notes\n"
   }
 }
@@ -35,6 +37,7 @@ type Spectator {
   day: Int = 0,
   accounts: [Account; 3] = [Account {}; 3],
   sightings: List<Sighting> = [],
+  studies: Map<Int, Regular> = Map(),  // by day
 }
 
 // The game that printed this was given these lines, and then its input ended.
@@ -123,7 +126,7 @@ fn Spectator.watch_player(edit self, shrew: Regular) -> Bool {
     @read(["* {shrew.title} is back. Record: {shorthand(record)}"])
   }
 
-  offer = @accepted_offer() else return false
+  offer = @accepted_offer(shrew) else return false
   predicted = best_fit(record).next_offer(record)
   look = if record.is_empty() or offer == predicted {
     ""
@@ -145,7 +148,7 @@ fn Spectator.watch_player(edit self, shrew: Regular) -> Bool {
   true
 }
 
-fn Spectator.accepted_offer(edit self) -> Offer? {
+fn Spectator.accepted_offer(edit self, visitor: Regular) -> Offer? {
   nectar = @accounts[0].nectar
   choices = ["only 0", "0-1", "0-2", "0-3"][min(nectar, 3)]
   loop {
@@ -153,9 +156,38 @@ fn Spectator.accepted_offer(edit self) -> Offer? {
     match try @untyped.pop() {
       :offer(offer) if offer <= nectar => return offer
       :offer(_) => @read(["    You don't have that much nectar."])
+      :study(named) => @read_study(named else visitor)
       :notes => @read_notes()
     }
   }
+}
+
+fn Spectator.read_study(edit self, shrew: Regular) {
+  allowed = copy @studies.get_or_insert(@day, shrew)
+  if shrew != allowed {
+    @read(["    You have already studied {allowed.title} today."])
+    return
+  }
+
+  record = @record(shrew, 0)
+  if record.is_empty() {
+    @read(["    {shrew.title} has no theory of you yet."])
+  } else {
+    pattern = best_fit(record).pattern
+    words = description(pattern)
+    expected = drops(offer_in_words(words, replies_in(record)))
+    var wrong = 0
+    for at, visit in record {
+      if offer_in_words(words, replies_in(record[..at])) != visit.offer { wrong += 1 }
+    }
+
+    @read([
+      "    {shrew.title} thinks you are {label(pattern).upper_ascii()}, and expects {expected}.",
+      "      Theory     {words} ({wrong} wrong)",
+    ])
+  }
+
+  @read(["      Neighbors  Rajah is {@impression(shrew, 1)}, and Lowii is {@impression(shrew, 2)}"])
 }
 
 fn Spectator.read_notes(edit self) {
