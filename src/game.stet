@@ -154,6 +154,7 @@ fn host(
   claim if succeeds { (result == :left) == has_player_left() }
 
   visitor = copy season.shrews[trip.shrew]  // as it was before the visit
+  var has_seen_plans = false
   Console.print(narration.arrival(visitor))
   loop {
     Console.print(narration.prompt(season.plants[player]))
@@ -169,6 +170,10 @@ fn host(
 
         studied = subject
         print_lines(study.beliefs(season.shrews[Int(subject)]))
+        if subject == visitor.character {
+          print_lines(study.plans(season, trip))
+          has_seen_plans = true
+        }
       }
       some(:notes) => print_lines(narration.notes(season))
       some(:help) => Console.print(narration.rules())
@@ -180,6 +185,7 @@ fn host(
         }
 
         Console.print(narration.departure(visitor, entry.visit))
+        if has_seen_plans and entry.is_test { Console.print(narration.was_testing(visitor)) }
         return :served
       }
     }

@@ -274,6 +274,39 @@ test "a shrew that's elsewhere can be studied, and then no other until the next 
   })
 }
 
+test "a study of a stranger has a theory for every offer, and its test is owned up to"
+    with scenarios {
+  with_tool(() => {
+    expect transcript("study\n3\nquit\n").contains("""
+      * Moss, old and trusting, finds your pitcher.
+          You have 5 drops. Your offer? (0-3)
+          Moss has no theory of you yet.
+            Neighbors  Rajah is a stranger, and Lowii is a stranger
+            Offer  Plan  New theory
+            0      dash  always 0, paid or not
+            1      dash  always 1, paid or not
+            2      dash  always 2, paid or not
+            3      dash  always 3, paid or not
+          You have 5 drops. Your offer? (0-3)
+          Moss laps up 3 drops and settles down. A dropping! +6 mm
+          Moss was testing you.
+        Tansy gets 0 drops from Lowii, and dashes.
+      """)
+  })
+}
+
+test "a test is only owned up to if the plans were seen at that visit" with scenarios {
+  // At the last two of these prompts Moss and then Tansy come, on one day, and each is testing.
+  earlier = offer_lines("333311133333")
+  with_tool(() => {
+    expect transcript(earlier + "study moss\n2\n0\n").contains("Moss was testing you.")
+    expect transcript(earlier + "2\nstudy tansy\n0\n").contains("Tansy was testing you.")
+    expect not transcript(earlier + "notes\n2\n0\n").contains("was testing")
+    expect not transcript(earlier + "study tansy\n2\n0\n").contains("was testing")
+    expect not transcript(earlier + "study pip\nstudy\n2\nstudy\n0\n").contains("was testing")
+  })
+}
+
 // What's left of a game without the prompts, and all else that's indented like them. That still has
 // every morning, every neighbor's visit, each record that a visitor comes with, and the report.
 fn outline(printed: Str) -> Text {

@@ -112,6 +112,8 @@ pub fn departure(shrew: Shrew, visit: Visit) -> Text {
   "    {shrew.character.title} {drink}{surprise(shrew, visit.offer)} and {exit}"
 }
 
+pub fn was_testing(shrew: Shrew) -> Text { "    {shrew.character.title} was testing you." }
+
 // A shrew can't hide it when its theory is wrong, which is the player's one clue to that theory.
 fn surprise(shrew: Shrew, offer: Offer) -> Str {
   record = shrew.record(player)

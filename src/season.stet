@@ -3,7 +3,7 @@ import random { Rng }
 import ./habit { Habit, Offer, Pattern, offer_after }
 import ./plant { Plant, season_days }
 import ./shrew {
-  Character, DaysLeft, Entry, PlantId, Shrew, is_right_plant, is_right_reply,
+  Character, DaysLeft, Entry, Intent, PlantId, Shrew, is_right_plant, is_right_reply,
   nobody_pays_on_the_last_day, plant_count,
 }
 
@@ -144,6 +144,11 @@ pub fn Season.neighbor_offer(self, trip: Trip) -> Offer {
 
   wanted = @neighbor_habit(trip.plant).next_offer(@shrews[trip.shrew].record(trip.plant))
   min(wanted, @plants[trip.plant].largest_offer())
+}
+
+// What the visitor would make of this offer, if it were served now.
+pub fn Season.intent(self, trip: Trip, offer: Offer) -> Intent {
+  @shrews[trip.shrew].intent(trip.plant, offer, @days_left())
 }
 
 pub fn Season.serve(edit self, trip: Trip, offer: Offer) -> Entry {

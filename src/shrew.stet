@@ -29,6 +29,9 @@ pub table Character | title: Str | cost: Size | foresight: Size | doubt: Size | 
 // A test is a reply that goes against the shrew's own theory, to see if another one is right.
 pub data Entry { plant: PlantId, visit: Visit, is_test: Bool }
 
+// What a shrew makes of an offer: the theory that it then holds, and its reply if it isn't testing.
+pub data Intent { theory: Habit, reply: Reply }
+
 pub type Shrew { pub readonly character: Character, pub readonly diary: List<Entry> = [] }
 
 pub fn Shrew.new(character: Character) -> Shrew { Shrew { character } }
@@ -132,6 +135,11 @@ pub fn Shrew.choose_plant(self, days_left: DaysLeft, edit rng: Rng) -> PlantId {
   rng.choice(choices) else never
 }
 
+pub fn Shrew.intent(self, plant: PlantId, offer: Offer, days_left: DaysLeft) -> Intent {
+  adopted = best_fit(@record_with(plant, offer))
+  Intent { reply: @reply_believing(adopted, plant, days_left), theory: adopted }
+}
+
 // Takes the offer, decides whether to pay for it, and remembers the visit.
 pub fn Shrew.drink(
   edit self,
@@ -151,9 +159,8 @@ pub fn Shrew.drink(
 
   claim is_right_reply(old self, days_left, result)
 
-  // A reply has no bearing on how well a model predicted the offer before it, so any will do here.
-  seen = @record(plant) + [Visit { offer, reply: :dash }]
-  planned = @reply_believing(best_fit(seen), plant, days_left)
+  seen = @record_with(plant, offer)
+  planned = @intent(plant, offer, days_left).reply
 
   urge = match planned {
     :pay => @character.nerve
@@ -222,6 +229,11 @@ pub fn Shrew.scheme(self, plant: PlantId, length: Size) -> List<Visit> {
   }
 
   visits
+}
+
+// A reply has no bearing on how well a model predicted the offer before it, so any will do here.
+fn Shrew.record_with(self, plant: PlantId, offer: Offer) -> List<Visit> {
+  @record(plant) + [Visit { offer, reply: :dash }]
 }
 
 fn Shrew.is_curious_about(self, plant: PlantId) -> Bool {

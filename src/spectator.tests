@@ -1,6 +1,6 @@
 // Reads a game as a careful player would, keeping its own books by the rules in NOTES.md, and
 // expects each line to agree with those before it. It never sees the game's Season.
-import ./habit { Offer, Reply, Visit, candidates }
+import ./habit { Habit, Offer, Reply, Visit, candidates }
 import ./helpers { offer_in_words, replies_in }
 import ./plan { Belief, Planner }
 import ./portrait { description, diagram, label }
@@ -18,6 +18,9 @@ pub table Regular | title: Str | sketch: Str           | paying: Str     | dashi
 
 data Account { nectar: Int = 0, spare: Int = 0, growth: Int = 0 }
 data Sighting { shrew: Regular, plant: Int, visit: Visit, nectar_before: Int }
+
+// A row of a study of the visitor.
+data Forecast { reply: Reply, theory: Habit }
 
 // A line that the player types.
 pub type Request = offer(Offer) | study(Regular?) | notes
@@ -126,7 +129,8 @@ fn Spectator.watch_player(edit self, shrew: Regular) -> Bool {
     @read(["* {shrew.title} is back. Record: {shorthand(record)}"])
   }
 
-  offer = @accepted_offer(shrew) else return false
+  var shown = List<Forecast>()  // by offer
+  offer = @accepted_offer(shrew, edit shown) else return false
   predicted = best_fit(record).next_offer(record)
   look = if record.is_empty() or offer == predicted {
     ""
@@ -145,10 +149,15 @@ fn Spectator.watch_player(edit self, shrew: Regular) -> Bool {
 
   @read(["    {shrew.title} {drink}{look} and {exit}"])
   @enter(shrew, 0, Visit { offer, reply })
+  if not shown.is_empty() {
+    expect best_fit(@record(shrew, 0)) == shown[offer].theory
+    if reply != shown[offer].reply { @read(["    {shrew.title} was testing you."]) }
+  }
+
   true
 }
 
-fn Spectator.accepted_offer(edit self, visitor: Regular) -> Offer? {
+fn Spectator.accepted_offer(edit self, visitor: Regular, edit shown: List<Forecast>) -> Offer? {
   nectar = @accounts[0].nectar
   choices = ["only 0", "0-1", "0-2", "0-3"][min(nectar, 3)]
   loop {
@@ -156,17 +165,21 @@ fn Spectator.accepted_offer(edit self, visitor: Regular) -> Offer? {
     match try @untyped.pop() {
       :offer(offer) if offer <= nectar => return offer
       :offer(_) => @read(["    You don't have that much nectar."])
-      :study(named) => @read_study(named else visitor)
+      :study(named) => {
+        subject = named else visitor
+        if @read_study(subject) and subject == visitor { shown = @read_plans(visitor) }
+      }
       :notes => @read_notes()
     }
   }
 }
 
-fn Spectator.read_study(edit self, shrew: Regular) {
+// Returns false if the study is refused.
+fn Spectator.read_study(edit self, shrew: Regular) -> Bool {
   allowed = copy @studies.get_or_insert(@day, shrew)
   if shrew != allowed {
     @read(["    You have already studied {allowed.title} today."])
-    return
+    return false
   }
 
   record = @record(shrew, 0)
@@ -188,6 +201,33 @@ fn Spectator.read_study(edit self, shrew: Regular) {
   }
 
   @read(["      Neighbors  Rajah is {@impression(shrew, 1)}, and Lowii is {@impression(shrew, 2)}"])
+  true
+}
+
+fn Spectator.read_plans(edit self, shrew: Regular) -> List<Forecast> {
+  @read(["      Offer  Plan  New theory"])
+  record = @record(shrew, 0)
+  forecasts = List.filled_by(min(@accounts[0].nectar, 3) + 1, offer => @forecast(shrew, offer))
+  for offer, forecast in forecasts {
+    is_same = record != [] and forecast.theory.pattern == best_fit(record).pattern
+    words: Text = if is_same { "the same" } else { description(forecast.theory.pattern) }
+    @read(["      {offer}      {if forecast.reply == :pay { "pay " } else { "dash" }}  {words}"])
+  }
+
+  forecasts
+}
+
+fn Spectator.forecast(self, shrew: Regular, offer: Offer) -> Forecast {
+  theory = best_fit(@record(shrew, 0) + [Visit { offer, reply: :pay }])
+  beliefs = List.filled_by(3, plant => {
+    record = @record(shrew, plant)
+    habit = if plant == 0 { copy theory } else { best_fit(record) }
+    Belief { state: habit.state_after(record), habit }
+  })
+
+  character = Character.from_name(shrew.name) else panic("no such shrew")
+  var planner = Planner(beliefs, character.cost)
+  Forecast { reply: planner.best_reply(0, min(character.foresight, 21 - @day)), theory }
 }
 
 fn Spectator.read_notes(edit self) {
