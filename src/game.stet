@@ -31,6 +31,10 @@ pub fn play(seed: u64) uses Console, Stdin, files.read {
   // These two have the claims about what's poured, so no other code may serve a shrew.
   claim never uses Season.serve except [host, visit_neighbor]
 
+  // And this has the claims about what's studied, so no other code may show a shrew's mind.
+  claim never uses study.beliefs except [host]
+  claim never uses study.plans except [host]
+
   // One season is made, from the seed. It's played until it ends, and that's what is reported.
   claim Season.new.calls.size <= 1
   claim before Season.new(used_seed) { used_seed == seed }
@@ -69,11 +73,19 @@ fn play_days(edit season: Season, edit input: io.Reader) {
   // Each shrew is served at the plant that it chose that morning.
   claim before Season.serve(_, trip, _) { last Season.dawn returned trips and trips.has(trip) }
 
+  // A shrew that was studied at one visit is still the day's shrew at each later visit that day.
+  claim before host(current, _, studied_now, _) {
+    every host(earlier, _, studied_then, _) returned _ {
+      if earlier.day == current.day and studied_then is not none { studied_now == studied_then }
+    }
+  }
+
   // Unless the player leaves, every day is played, and every shrew has its visit on each.
   claim if succeeds and not has_player_left() { season.day == 20 and is_day_done(season) }
 
   while not season.is_over() {
     invariant is_day_done(season)
+    invariant every host(earlier, _, _, _) returned _ { earlier.day <= season.day }
 
     trips = season.dawn()
     var studied: Character? = none  // This is kept out of the season, which looking never changes.
@@ -83,6 +95,11 @@ fn play_days(edit season: Season, edit input: io.Reader) {
       invariant every shrew in 0..shrew_count {
         season.shrews[shrew].diary.size
           == season.day - 1 + trips[..at].count(done => done.shrew == shrew)
+      }
+
+      invariant every host(earlier, _, studied_then, _) returned _ {
+        earlier.day <= season.day
+          and if earlier.day == season.day and studied_then is not none { studied == studied_then }
       }
 
       if trip.plant != player {
@@ -150,6 +167,26 @@ fn host(
   claim if fails or result == :left { identical(season, old season) }
   claim if succeeds and result == :served { is_one_visit_later(old season, season, trip.shrew) }
 
+  // A study is of the season as it stands, and the plans are those of the visitor that's served.
+  claim before study.beliefs(shrew) {
+    shrew == (old season).shrews[Int(shrew.character)]
+      and (was_just_typed(:study(shrew.character))
+        or (was_just_typed(:study(none)) and Int(shrew.character) == trip.shrew))
+  }
+
+  claim before study.plans(current, shown_trip) {
+    identical(current, old season) and shown_trip == trip
+  }
+
+  // The player is told of a test just if the plans were shown at this visit.
+  claim (narration.was_testing called)
+    == (study.plans called and any Season.serve(_, _, _) returned entry { entry.is_test })
+
+  // Once a shrew is the day's, it stays so, and no other's mind is shown.
+  claim if old studied is not none { studied == old studied }
+  claim every study.beliefs(shrew) returned _ { studied == shrew.character }
+  claim if study.plans called { studied == season.shrews[trip.shrew].character }
+
   // Only the player ends a season early, and a `quit` is never passed over.
   claim if succeeds { (result == :left) == has_player_left() }
 
@@ -157,6 +194,8 @@ fn host(
   var has_seen_plans = false
   Console.print(narration.arrival(visitor))
   loop {
+    invariant has_seen_plans == (study.plans called)
+
     Console.print(narration.prompt(season.plants[player]))
     line = input.read_line() else return :left
     match parse_command(line) {

@@ -3,8 +3,8 @@ import random { Rng }
 import ./habit { Habit, Offer, Pattern, offer_after }
 import ./plant { Plant, season_days }
 import ./shrew {
-  Character, DaysLeft, Entry, Intent, PlantId, Shrew, is_right_plant, is_right_reply,
-  nobody_pays_on_the_last_day, plant_count,
+  Character, DaysLeft, Entry, Intent, PlantId, Shrew, is_as_intended, is_right_plant,
+  is_right_reply, nobody_pays_on_the_last_day, plant_count,
 }
 
 pub const player: PlantId = 0
@@ -49,6 +49,8 @@ pub type Season {
   rng: Rng,
 }
   claim @day <= season_days and @neighbor_habits.size == plant_count - 1
+  // A shrew's name says where to find it.
+  claim every id in 0..shrew_count { Int(@shrews[id].character) == id }
   // Each plant has brewed once for each day, no more and no less.
   claim every plant in @plants { plant.days == @day }
   // Each shrew has made one visit on each earlier day, and at most one today.
@@ -171,6 +173,11 @@ pub fn Season.serve(edit self, trip: Trip, offer: Offer) -> Entry {
 
   claim if succeeds {
     is_right_reply(old @shrews[trip.shrew], season_days - @day + 1, result)
+  }
+
+  // It does what a study would have shown for this offer.
+  claim if succeeds {
+    is_as_intended((old self).intent(trip, offer), @shrews[trip.shrew], result)
   }
 
   claim @shrews[trip.shrew].character == old @shrews[trip.shrew].character

@@ -109,6 +109,12 @@ pub spec fn is_right_reply(shrew: Shrew, days_left: Int, entry: Entry) -> Bool {
   }
 }
 
+// After this visit the shrew holds the intended theory, and only a test went against the reply.
+pub spec fn is_as_intended(intent: Intent, shrew: Shrew, entry: Entry) -> Bool {
+  theory_of(record_of(shrew.diary, entry.plant)) == intent.theory
+    and entry.is_test == (entry.visit.reply != intent.reply)
+}
+
 // No shrew risks the eagles when there's no visit left to repay it, even as a test.
 pub proof fn nobody_pays_on_the_last_day(shrew: Shrew, entry: Entry) {
   require is_right_reply(shrew, 1, entry)
@@ -136,6 +142,9 @@ pub fn Shrew.choose_plant(self, days_left: DaysLeft, edit rng: Rng) -> PlantId {
 }
 
 pub fn Shrew.intent(self, plant: PlantId, offer: Offer, days_left: DaysLeft) -> Intent {
+  claim result.theory == theory_of(record_of(@diary, plant) + [Visit { offer, reply: :dash }])
+  claim (result.reply == :pay) == would_pay(self, days_left, plant, result.theory)
+
   adopted = best_fit(@record_with(plant, offer))
   Intent { reply: @reply_believing(adopted, plant, days_left), theory: adopted }
 }
@@ -158,6 +167,7 @@ pub fn Shrew.drink(
   }
 
   claim is_right_reply(old self, days_left, result)
+  claim is_as_intended((old self).intent(plant, offer, days_left), self, result)
 
   seen = @record_with(plant, offer)
   planned = @intent(plant, offer, days_left).reply
