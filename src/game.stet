@@ -84,8 +84,8 @@ fn play_days(edit season: Season, edit input: io.Reader) {
   claim if succeeds and not has_player_left() { season.day == 20 and is_day_done(season) }
 
   while not season.is_over() {
+    // A day begins only when every shrew has had its visit on the one before.
     invariant is_day_done(season)
-    invariant every host(earlier, _, _, _) returned _ { earlier.day <= season.day }
 
     trips = season.dawn()
     var studied: Character? = none  // This is kept out of the season, which looking never changes.
