@@ -16,6 +16,15 @@ done
 { head -c 10000000 /dev/zero | tr '\0' 9; echo; } | "$PROGRAM" --seed 7 > out
 grep -q 'Type a number from 0 to 3' out
 
+# A study and the notes at every prompt leave the report as it was. `first` is the last seed's game.
+awk '{ print "study"; print "notes"; print }' offers | "$PROGRAM" --seed $seed > looked
+grep -q '^      Offer  Plan  New theory$' looked
+test "$(sed -n '/^THE SEASON ENDS/,$p' looked)" = "$(sed -n '/^THE SEASON ENDS/,$p' first)"
+
+# Any number of spaces may come between the words of a study.
+{ printf study; head -c 10000000 /dev/zero | tr '\0' ' '; echo pip; } | "$PROGRAM" --seed 7 > out
+grep -q '^    Pip has no theory of you yet.$' out
+
 # Input that can't be read is an error, and not the player leaving, so there's no report.
 status=0
 "$PROGRAM" --seed 7 < . > out 2> errors || status=$?
