@@ -10,8 +10,24 @@ you.
     tmp/main             # plays a new season
     tmp/main --seed 7    # plays season 7, which goes the same way for the same offers
 
-Answer each prompt with a number, `help` or `quit`. If you leave before day 20, you still get the
-report, but the season has no winner.
+Answer each prompt with a number, `study`, `study NAME`, `notes`, `help` or `quit`. If you leave
+before day 20, you still get the report, but the season has no winner.
+
+`study` reads the visitor's mind, and shows what it would make of each offer that you can afford.
+It may still go against its plan to test you, and then you're told:
+
+    Moss thinks you are FIRM BUT FAIR, and expects 3 drops.
+      Theory     3, but 0 after each dash (0 wrong)
+      Neighbors  Rajah is a pushover, and Lowii is firm but fair
+      Offer  Plan  New theory
+      0      dash  3 until the first dash, and then 0 for good
+      1      pay   the same
+      2      pay   the same
+      3      pay   the same
+
+`study NAME` studies Pip, Tansy, Burr or Moss wherever it is, but only the visitor has plans to
+show. You get one shrew a day, as often as you like. `notes` lists every visit so far, and has no
+limit.
 
 In the closing report, `2+` is a visit that got 2 drops and was paid for, `2-` is one that wasn't,
 and `!` marks an offer that the theory gets wrong:
@@ -42,7 +58,7 @@ and `!` marks an offer that the theory gets wrong:
 - A season ends early just when you quit, or the input ends or can't be read. Otherwise all 20 days
   are played, and the report is of the season that was played.
 - You pour only the offer that was read from the whole of your latest line. Other lines and refused
-  offers change nothing. Reading a line as an offer, or as `quit`, is only tested.
+  offers change nothing. Reading a line as an offer, or as a command, is only tested.
 
 **Shrews**
 - Shrews start with no memories. A visit is added, as it happened, to the visitor's record of that
@@ -54,6 +70,18 @@ and `!` marks an offer that the theory gets wrong:
   however far it plans.
 - It pays just if that beats dashing, unless it's testing. It tests only with a reply that's the
   best for some candidate that fits nearly as well. Nobody pays on the last day.
+
+**Studies**
+- A study is of the shrew that you asked for, as it is at that prompt. The theory that it gives,
+  the offer that's expected and the count of wrong offers are made from that shrew's proved theory.
+- The plans have a row for each offer that you can afford, and for no other. The visitor takes up
+  the theory in your offer's row, and makes that row's reply just if it isn't testing. A row says
+  "the same" just if the shrew has met you and would keep its theory.
+- The line that says it was testing you is made just if it was, and its plans were made at that
+  visit. Printing these lines, and turning a theory into words, are only tested.
+- No study, and no look at the notes, changes the season or its run of chance.
+- All of a day's studies are of one shrew. That you do get a study each day, with the plans if it's
+  of the visitor, is only tested.
 
 **The report**
 - The nickname, the sentence and the diagram that it gives for a shrew's theory of you are made from
@@ -77,9 +105,9 @@ they are in the code. They don't say that the game always ends, or that it has e
 - That each of the 90 candidates offers what its sentence and its diagram say, for every way of
   replying to up to seven visits.
 - What's printed. A spectator reads whole games, keeps its own books, and checks every line from the
-  first morning on: the standings, each visit, each look of surprise and the report. The habit
-  that's revealed for a neighbor has to explain every offer that it made. The Tests line and the
-  help text have tests of their own.
+  first morning on: the standings, each visit, each look of surprise, each study, the notes and the
+  report. The habit that's revealed for a neighbor has to explain every offer that it made. The
+  Tests line and the help text have tests of their own.
 - That each shrew does test you now and then, and that one neighbor is shrewd and the other flawed.
 - The shrews' own numbers, by the growth that they lead to in 40 recorded seasons.
 - The reading of what you type, and the error when it can't be read.
