@@ -49,8 +49,8 @@
   the day, before the shrew came to me, doesn't count.
 - I may study the day's shrew as often as I like that day. Asking for another prints only "You have
   already studied Burr today." A day's study that I don't use is lost.
-- `notes` has no limit. It prints every visit so far in twelve lines: Pip, Tansy, Burr and Moss, each
-  at the three plants.
+- `notes` has no limit. It prints every visit so far in twelve lines: Pip, Tansy, Burr and Moss,
+  each at the three plants.
 - The seed gives one neighbor a shrewd habit and the other a flawed one. They treat each shrew
   separately, give what's left when they run low, and are revealed at the end.
 - `quit`, `q` or the end of the input ends the season there, prints the report and exits with 0.
