@@ -1,5 +1,12 @@
 # Notes
 
+## Open question
+- Should `theories` be an exception to rule 11? Its ticket asks what each shrew that I've studied
+  thinks of me, and doesn't name that rule. If every line were up to date, four studies would let me
+  read four minds a day for the rest of the season. So the rule is kept, and only the day's shrew is
+  sure to be up to date. Any other line gives the last that I was shown, even "no theory of you yet"
+  for a shrew that has drunk from me since.
+
 ## Rules that must always hold
 1. No plant gives more nectar than it has, and no drop appears or vanishes unaccounted for.
 2. A shrew's theory of me is the candidate that mispredicts the fewest of my recorded offers, and
@@ -14,8 +21,9 @@
    heights in the table.
 10. A study tells the truth. The visitor takes up the theory shown for my offer, and makes the reply
     shown unless it's testing, and then I'm told.
-11. I never see into more than one shrew's mind in a day. That's about studies: a look of surprise
-    uses up nothing, and the closing report still gives all four theories.
+11. I never see into more than one shrew's mind in a day. That's about studies and the list of
+    theories: a look of surprise uses up nothing, and the closing report still gives all four.
+12. The list of theories gives none for a shrew that I have never studied.
 
 ## Other rules
 - The candidates are a fixed list of 90 machines with one to four states, each of which can be told
@@ -36,9 +44,10 @@
 - A shrew can't tell an empty pitcher from a punishment. It records what it was given.
 - A shrew looks delighted or put out when an offer is above or below what its theory predicted,
   except at its first meeting with me.
-- `study`, `study NAME` and `notes` work at any prompt, cost no nectar, and are followed by the
-  prompt again. Case, and spaces or tabs around or between the words, don't matter. There are no
-  short forms. Anything else, such as `study Rajah` or `notes pip`, is a typo and uses up no study.
+- `study`, `study NAME`, `notes` and `theories` work at any prompt, cost no nectar, and are followed
+  by the prompt again. Case, and spaces or tabs around or between the words, don't matter. There are
+  no short forms. Anything else, such as `study Rajah`, `notes pip` or `theory`, is a typo and uses
+  up no study.
 - A study gives what the shrew believes now, in the report's words, from the visits printed so far.
   "Expects" is what its theory predicts for my next offer to it, whatever my pitcher holds. A shrew
   that has never drunk from me "has no theory of you yet".
@@ -51,6 +60,12 @@
   already studied Burr today." A day's study that I don't use is lost.
 - `notes` has no limit. It prints every visit so far in twelve lines: Pip, Tansy, Burr and Moss,
   each at the three plants.
+- `theories` has no limit, uses up no study and shows no plans. It prints a line each for Pip,
+  Tansy, Burr and Moss: its nickname for me and its theory, or "no theory of you yet", or "not
+  studied" if I haven't studied it this season. A study that was refused doesn't count.
+- The list gives what the day's shrew thinks now. For any other it gives the last that I was shown:
+  in a study, in an earlier list, or in the row of its plans for the offer that I then made. A line
+  that's out of date isn't marked.
 - The seed gives one neighbor a shrewd habit and the other a flawed one. They treat each shrew
   separately, give what's left when they run low, and are revealed at the end.
 - `quit`, `q` or the end of the input ends the season there, prints the report and exits with 0.
