@@ -6,10 +6,10 @@ import ./plant { NotEnoughNectar }
 import ./report
 import ./season { Season, Trip, has_visited_today, is_day_done, player, shrew_count }
 import ./shrew { Character }
-import ./study
+import ./study { Glimpses }
 
 // A study with no name is of the visitor.
-type Command = offer(Offer) | study(Character?) | notes | help | quit
+type Command = offer(Offer) | study(Character?) | notes | theories | help | quit
 
 fn parse_command(line: [u8]) -> Command? {
   word = (try line.utf8()).trim().lower_ascii()
@@ -20,6 +20,7 @@ fn parse_command(line: [u8]) -> Command? {
   match word {
     "study" => :study(none)
     "notes" => :notes
+    "theories" => :theories
     "help" | "h" | "?" => :help
     "quit" | "q" => :quit
     else => :offer(try Offer.of(try word.parse_digits(10)))
@@ -74,8 +75,8 @@ fn play_days(edit season: Season, edit input: io.Reader) {
   claim before Season.serve(_, trip, _) { last Season.dawn returned trips and trips.has(trip) }
 
   // A shrew that was studied at one visit is still the day's shrew at each later visit that day.
-  claim before host(current, _, studied_now, _) {
-    every host(earlier, _, studied_then, _) returned _ {
+  claim before host(current, _, studied_now, _, _) {
+    every host(earlier, _, studied_then, _, _) returned _ {
       if earlier.day == current.day and studied_then is not none { studied_now == studied_then }
     }
   }
@@ -83,6 +84,7 @@ fn play_days(edit season: Season, edit input: io.Reader) {
   // Unless the player leaves, every day is played, and every shrew has its visit on each.
   claim if succeeds and not has_player_left() { season.day == 20 and is_day_done(season) }
 
+  var glimpses: Glimpses = [none; shrew_count]
   while not season.is_over() {
     // A day begins only when every shrew has had its visit on the one before.
     invariant is_day_done(season)
@@ -97,14 +99,14 @@ fn play_days(edit season: Season, edit input: io.Reader) {
           == season.day - 1 + trips[..at].count(done => done.shrew == shrew)
       }
 
-      invariant every host(earlier, _, studied_then, _) returned _ {
+      invariant every host(earlier, _, studied_then, _, _) returned _ {
         earlier.day <= season.day
           and if earlier.day == season.day and studied_then is not none { studied == studied_then }
       }
 
       if trip.plant != player {
         visit_neighbor(edit season, trip)
-      } else if host(edit season, trip, edit studied, edit input) == :left {
+      } else if host(edit season, trip, edit studied, edit glimpses, edit input) == :left {
         return
       }
     }
@@ -153,6 +155,7 @@ fn host(
   edit season: Season,
   trip: Trip,
   edit studied: Character?,
+  edit glimpses: Glimpses,
   edit input: io.Reader,
 ) -> Hosting {
   proved require trip.plant == player and not has_visited_today(season, trip.shrew)
@@ -162,7 +165,7 @@ fn host(
     served_trip == trip and was_just_typed(:offer(offer))
   }
 
-  // Typos, studies, notes, help and refused offers leave no trace, however many there are.
+  // Typos, studies, lists, notes, help and refused offers leave no trace, however many there are.
   claim before Season.serve(current, _, _) { identical(current, old season) }
   claim if fails or result == :left { identical(season, old season) }
   claim if succeeds and result == :served { is_one_visit_later(old season, season, trip.shrew) }
@@ -208,6 +211,7 @@ fn host(
         }
 
         studied = subject
+        glimpses[Int(subject)] = season.shrews[Int(subject)]
         print_lines(study.beliefs(season.shrews[Int(subject)]))
         if subject == visitor.character {
           print_lines(study.plans(season, trip))
@@ -215,6 +219,11 @@ fn host(
         }
       }
       some(:notes) => print_lines(narration.notes(season))
+      some(:theories) => {
+        // The player sees into one mind a day, so only the day's shrew is brought up to date.
+        if studied is some(subject) { glimpses[Int(subject)] = season.shrews[Int(subject)] }
+        print_lines(study.theories(glimpses))
+      }
       some(:help) => Console.print(narration.rules())
       some(:quit) => return :left
       some(:offer(offer)) => {
@@ -225,6 +234,9 @@ fn host(
 
         Console.print(narration.departure(visitor, entry.visit))
         if has_seen_plans and entry.is_test { Console.print(narration.was_testing(visitor)) }
+
+        // The plans have already shown the theory that this offer leads to.
+        if has_seen_plans { glimpses[trip.shrew] = season.shrews[trip.shrew] }
         return :served
       }
     }

@@ -15,6 +15,10 @@ test parse_command {
   " Notes "        => :notes
   "note"           => none
   "notes pip"      => none
+  " THEORIES\t"    => :theories
+  "theory"         => none
+  "theories pip"   => none
+  "t"              => none
   " STUDY "        => :study(none)
   "study pip"      => :study(:pip)
   "Study  TANSY"   => :study(:tansy)
@@ -51,7 +55,7 @@ test "no line of two bytes is taken for a command, unless it spells one" {
 }
 
 test "a command with anything after it is a typo, however far along the line that is" {
-  command = each("0", "3", "q", "quit", "help", "notes", "study", "study pip")
+  command = each("0", "3", "q", "quit", "help", "notes", "theories", "study", "study pip")
   gap = " ".repeat(each(1, 100, 100_000))
   expect parse_command("{gap}{command}{gap}") == parse_command(command)
   expect parse_command("{command}{gap}x") is none

@@ -121,7 +121,8 @@ test "the rules are told at the start and on request, with the game's real numbe
     "A dropping grows you 6 mm.",
     "You brew 5 drops a day and hold 9. Each drop that won't fit grows you 1 mm.",
     "dashed.\n- Type study to read a visitor's mind, or study NAME. You get one shrew a day.\n",
-    "- Type notes to see every visit so far, shrew by shrew.\n- Type help ",
+    "- Type notes to see every visit so far, shrew by shrew.\n- Type theories ",
+    "- Type theories to see what the shrews that you have studied think of you.\n- Type help ",
   )
   with_tool(() => {
     expect transcript("").count(rule) == 1
@@ -327,7 +328,11 @@ test "whatever the player looks at is true, and changes nothing" (seed: u64, typ
 
 test "looking before every offer of a whole season is true, and changes nothing" with scenarios {
   // Whichever study comes first takes the day's one shrew.
-  looks: List<Request> = each([:study(none), :study(:pip), :notes], [:study(:burr), :study(none)])
+  looks: List<Request> = each(
+    [:study(none), :study(:pip), :notes],
+    [:study(:burr), :study(none)],
+    [:theories, :study(none), :theories],
+  )
   round: List<Offer> = each([3, 2, 1], [3, 3, 3, 3, 1, 3])
   seed = each(0..2)
   typed = all_season(round).flat_map(offer => looks + [:offer(offer)])
@@ -340,6 +345,7 @@ fn watch_commands(seed: u64, commands: Str) -> Text {
   for command in commands.split(',') {
     match command.lower_ascii().words().list() {
       ["notes"] => typed.push(:notes)
+      ["theories"] => typed.push(:theories)
       ["study"] => typed.push(:study(none))
       ["study", name] => typed.push(:study(Regular.from_name(name) else panic("no such shrew")))
       else => for digit in command.bytes { typed.push(:offer(Offer(digit - '0'))) }
@@ -481,5 +487,46 @@ test "on the last day a study shows a dash for every offer" with scenarios {
             3      dash  the same
       """)
     expect printed.ends_with("You grew 167 mm. You are the tallest pitcher on the ridge!\n")
+  })
+}
+
+// What each list of theories in a game says of one shrew.
+fn listed(printed: Str, shrew: Regular) -> List<Text> {
+  lines = printed.lines()
+  var entries = List<Text>()
+  for at, line in lines {
+    if line.starts_with("    Pip    ") and lines[at + 1].starts_with("    Tansy  ") {
+      entries.push(lines[at + Int(shrew)][11..])
+    }
+  }
+
+  entries
+}
+
+const pushover = "a pushover: always 3, paid or not"
+const firm = "firm but fair: 3, but 1 after each dash"
+
+test "the list doesn't show that a second shrew has changed its mind" with scenarios {
+  with_tool(() => {
+    // Pip is studied on day 3, and changes its mind on day 4. Burr is day 5's shrew.
+    printed = watch_commands(7, "333,study pip,31,theories,study,theories,113,study pip,theories")
+    expect listed(printed, :pip) == [pushover, pushover, firm]
+  })
+}
+
+test "the list keeps the theory that an offer led to just if the plans showed it" with scenarios {
+  with_tool(() => {
+    // Moss is studied on day 1 and Pip on day 2, before either has drunk. Only Moss showed plans.
+    printed = watch_commands(7, "study,3,study pip,33,theories")
+    expect listed(printed, :moss) == [pushover]
+    expect listed(printed, :pip) == ["no theory of you yet"]
+  })
+}
+
+test "the list is up to date on the day's shrew, and keeps what it has shown" with scenarios {
+  with_tool(() => {
+    // Tansy is studied at the first of day 5's three prompts, and comes at the second.
+    printed = watch_commands(7, "33331,study tansy,1,theories,1,theories,3,theories")
+    expect listed(printed, :tansy) == [pushover, firm, firm]
   })
 }

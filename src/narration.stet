@@ -47,6 +47,7 @@ pub fn rules() -> Text {
     - In a record, 2+ means that it drank 2 and paid, and 2- that it dashed.
     - Type study to read a visitor's mind, or study NAME. You get one shrew a day.
     - Type notes to see every visit so far, shrew by shrew.
+    - Type theories to see what the shrews that you have studied think of you.
     - Type help to see this again, or quit to end the season early.
     """
 }

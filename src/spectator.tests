@@ -23,7 +23,7 @@ data Sighting { shrew: Regular, plant: Int, visit: Visit, nectar_before: Int }
 data Forecast { reply: Reply, theory: Habit }
 
 // A line that the player types.
-pub type Request = offer(Offer) | study(Regular?) | notes
+pub type Request = offer(Offer) | study(Regular?) | notes | theories
 
 pub fn Request.line(self) -> Text {
   match self {
@@ -31,6 +31,7 @@ pub fn Request.line(self) -> Text {
     :study(none) => "study\n"
     :study(some(shrew)) => "study {shrew.title}\n"
     :notes => "notes\n"
+    :theories => "theories\n"
   }
 }
 
@@ -40,7 +41,8 @@ type Spectator {
   day: Int = 0,
   accounts: [Account; 3] = [Account {}; 3],
   sightings: List<Sighting> = [],
-  studies: Map<Int, Regular> = Map(),  // by day
+  studies: Map<Int, Regular> = Map(),   // by day
+  learned: Map<Regular, Text> = Map(),  // the last that the player was told of each one's theory
 }
 
 // The game that printed this was given these lines, and then its input ended.
@@ -151,6 +153,7 @@ fn Spectator.watch_player(edit self, shrew: Regular) -> Bool {
   @enter(shrew, 0, Visit { offer, reply })
   if not shown.is_empty() {
     expect best_fit(@record(shrew, 0)) == shown[offer].theory
+    @learned[shrew] = in_brief(shown[offer].theory)
     if reply != shown[offer].reply { @read(["    {shrew.title} was testing you."]) }
   }
 
@@ -170,6 +173,7 @@ fn Spectator.accepted_offer(edit self, visitor: Regular, edit shown: List<Foreca
         if @read_study(subject) and subject == visitor { shown = @read_plans(visitor) }
       }
       :notes => @read_notes()
+      :theories => @read_theories()
     }
   }
 }
@@ -182,6 +186,7 @@ fn Spectator.read_study(edit self, shrew: Regular) -> Bool {
     return false
   }
 
+  @learn(shrew)
   record = @record(shrew, 0)
   if record.is_empty() {
     @read(["    {shrew.title} has no theory of you yet."])
@@ -237,6 +242,23 @@ fn Spectator.read_notes(edit self) {
       record = @record(shrew, plant)
       @read(["    {heading}  {if record.is_empty() { "none" } else { shorthand(record) }}"])
     }
+  }
+}
+
+fn Spectator.learn(edit self, shrew: Regular) {
+  record = @record(shrew, 0)
+  @learned[shrew] = if record.is_empty() {
+    "no theory of you yet"
+  } else {
+    in_brief(best_fit(record))
+  }
+}
+
+// The list has news of the day's shrew, and of no other.
+fn Spectator.read_theories(edit self) {
+  for shrew in Regular.all {
+    if @studies.get(@day) == shrew { @learn(shrew) }
+    @read(["    {shrew.title.pad_end(5)}  {@learned.get(shrew) else "not studied"}"])
   }
 }
 
@@ -345,6 +367,8 @@ fn Spectator.read_row(edit self, expected: Str) {
   row = @unread.pop() else panic("the table stops short")
   expect row.words().list().join(" ") == expected
 }
+
+fn in_brief(theory: Habit) -> Text { "{label(theory.pattern)}: {description(theory.pattern)}" }
 
 fn drops(count: Int) -> Text {
   if count == 1 { "1 drop" } else { "{count} drops" }

@@ -3,9 +3,12 @@ import ./habit { Offer, offer_after }
 import ./narration { drops }
 import ./portrait { description, label }
 import ./report { comparison }
-import ./season { Season, Trip, player }
-import ./shrew { Shrew }
+import ./season { Season, Trip, player, shrew_count }
+import ./shrew { Character, Shrew }
 import ./theory { mispredictions, wrong_offers }
+
+// Each shrew as it was when the player last saw into its mind, or none if it was never studied.
+pub type Glimpses = [Shrew?; shrew_count]
 
 // What the shrew believes now, in the report's words.
 pub fn beliefs(shrew: Shrew) -> List<Text> {
@@ -64,4 +67,17 @@ fn row(season: Season, trip: Trip, offer: Offer) -> Text {
   is_same = not visitor.record(player).is_empty() and intent.theory == visitor.theory(player)
   words: Text = if is_same { "the same" } else { description(intent.theory.pattern) }
   "      {offer}      {if intent.reply == :pay { "pay   " } else { "dash  " }}{words}"
+}
+
+// A line for each shrew. It isn't given the season, so it can't show a mind that has since changed.
+pub fn theories(glimpses: Glimpses) -> List<Text> {
+  Character.all.map(character => "    {character.title.pad_end(7)}{gist(glimpses[Int(character)])}")
+}
+
+fn gist(glimpse: Shrew?) -> Text {
+  shrew = glimpse else return "not studied"
+  if shrew.record(player).is_empty() { return "no theory of you yet" }
+
+  pattern = shrew.theory(player).pattern
+  "{label(pattern)}: {description(pattern)}"
 }
