@@ -530,3 +530,76 @@ test "the list is up to date on the day's shrew, and keeps what it has shown" wi
     expect listed(printed, :tansy) == [pushover, firm, firm]
   })
 }
+
+test "the list starts empty, and a stranger that's studied has no theory yet" with scenarios {
+  with_tool(() => {
+    printed = watch_commands(7, "theories,study,theories")
+    expect listed(printed, :moss) == ["not studied", "no theory of you yet"]
+    expect printed.contains("""
+          You have 5 drops. Your offer? (0-3)
+          Pip    not studied
+          Tansy  not studied
+          Burr   not studied
+          Moss   no theory of you yet
+          You have 5 drops. Your offer? (0-3)
+      """)
+  })
+}
+
+test "a typo gets no list, and a study that's refused doesn't count" with scenarios {
+  typos = "theory\ntheories pip\nt\n"
+  with_tool(() => {
+    printed =
+      transcript("3\n{typos} THEORIES \nstudy moss\nstudy\nTheories\nnotes\nhelp\ntheories\n")
+    expect printed.count("    Type a number from 0 to 3, or help, or quit.") == 3
+    expect printed.contains("    You have already studied Moss today.")
+    expect listed(printed, :burr) == ["not studied", "not studied", "not studied"]
+    expect listed(printed, :moss) == ["not studied", pushover, pushover]
+  })
+}
+
+test "the list keeps earlier days' studies, and doesn't use up today's" with scenarios {
+  with_tool(() => {
+    printed =
+      watch_commands(7, "3,study moss,33,study burr,theories,3,theories,study tansy,theories")
+    expect listed(printed, :pip) == ["not studied", "not studied", "not studied"]
+    expect listed(printed, :tansy) == ["not studied", "not studied", pushover]
+    expect listed(printed, :burr) == [pushover, pushover, pushover]
+    expect listed(printed, :moss) == [pushover, pushover, pushover]
+  })
+}
+
+test "a later study replaces an earlier one in the list" with scenarios {
+  with_tool(() => {
+    expect watch_commands(7, "study,333,study moss,3,study,1,study pip,theories").contains("""
+          Pip    firm but fair: 3, but 1 after each dash
+          Tansy  not studied
+          Burr   not studied
+          Moss   a pushover: always 3, paid or not
+      """)
+  })
+}
+
+test "the list shows no plans, so a test isn't owned up to" with scenarios {
+  with_tool(() => {
+    // Tansy is testing when it gets the 0.
+    printed = watch_commands(7, "3333111333332,theories,0,study tansy,theories")
+    expect not printed.contains("was testing")
+    expect listed(printed, :tansy) == ["not studied", "a metronome: 3 and 0 by turns, paid or not"]
+  })
+}
+
+test "on the last day the list has all four shrews, if each has been studied" with scenarios {
+  commands = "323310111330133013103003232,"
+    + "study pip,3,study moss,1,study tansy,1,study burr,theories,3330"
+  with_tool(() => {
+    printed = watch_commands(186, commands)
+    expect printed.contains("""
+          Pip    firm but fair: 2, but 1 after each dash
+          Tansy  quick to judge: 2 at first, 3 after a payment, 1 after a dash
+          Burr   firm but fair: 3, but 1 after each dash
+          Moss   a metronome: 3 and 0 by turns, paid or not
+      """)
+    expect printed.ends_with("You grew 160 mm. You are the tallest pitcher on the ridge!\n")
+  })
+}
