@@ -35,6 +35,7 @@ pub fn play(seed: u64) uses Console, Stdin, files.read {
   // And this has the claims about what's studied, so no other code may show a shrew's mind.
   claim never uses study.beliefs except [host]
   claim never uses study.plans except [host]
+  claim never uses study.theories except [host]
 
   // One season is made, from the seed. It's played until it ends, and that's what is reported.
   claim Season.new.calls.size <= 1
@@ -81,6 +82,11 @@ fn play_days(edit season: Season, edit input: io.Reader) {
     }
   }
 
+  // The list has something on a shrew just if it has been studied, on any day.
+  claim before study.theories(listed) {
+    every id in 0..shrew_count { (listed[id] is not none) == was_studied(id) }
+  }
+
   // Unless the player leaves, every day is played, and every shrew has its visit on each.
   claim if succeeds and not has_player_left() { season.day == 20 and is_day_done(season) }
 
@@ -88,6 +94,7 @@ fn play_days(edit season: Season, edit input: io.Reader) {
   while not season.is_over() {
     // A day begins only when every shrew has had its visit on the one before.
     invariant is_day_done(season)
+    invariant every id in 0..shrew_count { (glimpses[id] is not none) == was_studied(id) }
 
     trips = season.dawn()
     var studied: Character? = none  // This is kept out of the season, which looking never changes.
@@ -104,6 +111,9 @@ fn play_days(edit season: Season, edit input: io.Reader) {
           and if earlier.day == season.day and studied_then is not none { studied == studied_then }
       }
 
+      invariant every id in 0..shrew_count { (glimpses[id] is not none) == was_studied(id) }
+      invariant if studied is some(subject) { was_studied(Int(subject)) }
+
       if trip.plant != player {
         visit_neighbor(edit season, trip)
       } else if host(edit season, trip, edit studied, edit glimpses, edit input) == :left {
@@ -113,6 +123,10 @@ fn play_days(edit season: Season, edit input: io.Reader) {
 
     if trips.all(trip => trip.plant != player) { Console.print(narration.lonely_day) }
   }
+}
+
+spec fn was_studied(id: Int) -> Bool {
+  any study.beliefs(shrew) returned _ { Int(shrew.character) == id }
 }
 
 // It's the same day, and this shrew alone has one more visit in its diary.
@@ -190,6 +204,31 @@ fn host(
   claim every study.beliefs(shrew) returned _ { studied == shrew.character }
   claim if study.plans called { studied == season.shrews[trip.shrew].character }
 
+  // The list has the day's shrew as it is now, and nothing new of any other.
+  claim before study.theories(listed) {
+    every id, shrew in (old season).shrews {
+      if old studied == shrew.character or was_studied(id) {
+        listed[id] == shrew
+      } else {
+        listed[id] == old glimpses[id]
+      }
+    }
+  }
+
+  // A glimpse changes just when the player is shown that mind, and it's then of what was shown.
+  claim every id, shrew in (old season).shrews {
+    if id == trip.shrew and study.plans called {
+      glimpses[id] == season.shrews[id]
+    } else if was_studied(id) or (old studied == shrew.character and study.theories called) {
+      glimpses[id] == shrew
+    } else {
+      glimpses[id] == old glimpses[id]
+    }
+  }
+
+  // Nothing but a study uses up the day's.
+  claim if studied != old studied { study.beliefs called }
+
   // Only the player ends a season early, and a `quit` is never passed over.
   claim if succeeds { (result == :left) == has_player_left() }
 
@@ -198,6 +237,17 @@ fn host(
   Console.print(narration.arrival(visitor))
   loop {
     invariant has_seen_plans == (study.plans called)
+    invariant every id, shrew in (old season).shrews {
+      (studied == shrew.character) == (old studied == shrew.character or was_studied(id))
+    }
+
+    invariant every id, shrew in (old season).shrews {
+      if was_studied(id) or (old studied == shrew.character and study.theories called) {
+        glimpses[id] == shrew
+      } else {
+        glimpses[id] == old glimpses[id]
+      }
+    }
 
     Console.print(narration.prompt(season.plants[player]))
     line = input.read_line() else return :left

@@ -71,10 +71,24 @@ fn row(season: Season, trip: Trip, offer: Offer) -> Text {
 
 // A line for each shrew. It isn't given the season, so it can't show a mind that has since changed.
 pub fn theories(glimpses: Glimpses) -> List<Text> {
+  claim result == [
+    "    Pip    {gist(glimpses[0])}",
+    "    Tansy  {gist(glimpses[1])}",
+    "    Burr   {gist(glimpses[2])}",
+    "    Moss   {gist(glimpses[3])}",
+  ]
+
   Character.all.map(character => "    {character.title.pad_end(7)}{gist(glimpses[Int(character)])}")
 }
 
 fn gist(glimpse: Shrew?) -> Text {
+  claim match glimpse {
+    none => result == "not studied"
+    some(seen) if seen.record(player).is_empty() => result == "no theory of you yet"
+    some(seen) =>
+      result == "{label(seen.theory(player).pattern)}: {description(seen.theory(player).pattern)}"
+  }
+
   shrew = glimpse else return "not studied"
   if shrew.record(player).is_empty() { return "no theory of you yet" }
 
