@@ -87,6 +87,9 @@ fn play_days(edit season: Season, edit input: io.Reader) {
     every id in 0..shrew_count { (listed[id] is not none) == was_studied(id) }
   }
 
+  // The player learns nothing between one visit and the next, even overnight.
+  claim before host(_, _, _, carried, _) { is_as_last_left(carried) }
+
   // Unless the player leaves, every day is played, and every shrew has its visit on each.
   claim if succeeds and not has_player_left() { season.day == 20 and is_day_done(season) }
 
@@ -95,6 +98,7 @@ fn play_days(edit season: Season, edit input: io.Reader) {
     // A day begins only when every shrew has had its visit on the one before.
     invariant is_day_done(season)
     invariant every id in 0..shrew_count { (glimpses[id] is not none) == was_studied(id) }
+    invariant is_as_last_left(glimpses)
 
     trips = season.dawn()
     var studied: Character? = none  // This is kept out of the season, which looking never changes.
@@ -113,6 +117,7 @@ fn play_days(edit season: Season, edit input: io.Reader) {
 
       invariant every id in 0..shrew_count { (glimpses[id] is not none) == was_studied(id) }
       invariant if studied is some(subject) { was_studied(Int(subject)) }
+      invariant is_as_last_left(glimpses)
 
       if trip.plant != player {
         visit_neighbor(edit season, trip)
@@ -127,6 +132,10 @@ fn play_days(edit season: Season, edit input: io.Reader) {
 
 spec fn was_studied(id: Int) -> Bool {
   any study.beliefs(shrew) returned _ { Int(shrew.character) == id }
+}
+
+spec fn is_as_last_left(glimpses: Glimpses) -> Bool {
+  host never called or (last host(_, _, _, left, _) returned _ and glimpses == left)
 }
 
 // It's the same day, and this shrew alone has one more visit in its diary.
