@@ -21,6 +21,11 @@ awk '{ print "study"; print "notes"; print }' offers | "$PROGRAM" --seed $seed >
 grep -q '^      Offer  Plan  New theory$' looked
 test "$(sed -n '/^THE SEASON ENDS/,$p' looked)" = "$(sed -n '/^THE SEASON ENDS/,$p' first)"
 
+# With no study, the list has no theories, and it adds nothing else but a second prompt.
+awk '{ print "theories"; print }' offers | "$PROGRAM" --seed $seed > listed
+grep -q '^    Moss   not studied$' listed
+test "$(grep -v 'not studied$' listed | uniq)" = "$(uniq first)"
+
 # Any number of spaces may come between the words of a study.
 { printf study; head -c 10000000 /dev/zero | tr '\0' ' '; echo pip; } | "$PROGRAM" --seed 7 > out
 grep -q '^    Pip has no theory of you yet.$' out
