@@ -10,8 +10,8 @@ you.
     tmp/main             # plays a new season
     tmp/main --seed 7    # plays season 7, which goes the same way for the same offers
 
-Answer each prompt with a number, `study`, `study NAME`, `notes`, `help` or `quit`. If you leave
-before day 20, you still get the report, but the season has no winner.
+Answer each prompt with a number, `study`, `study NAME`, `notes`, `theories`, `help` or `quit`. If
+you leave before day 20, you still get the report, but the season has no winner.
 
 `study` reads the visitor's mind, and shows what it would make of each offer that you can afford.
 It may still go against its plan to test you, and then you're told:
@@ -28,6 +28,17 @@ It may still go against its plan to test you, and then you're told:
 `study NAME` studies Pip, Tansy, Burr or Moss wherever it is, but only the visitor has plans to
 show. You get one shrew a day, as often as you like. `notes` lists every visit so far, and has no
 limit.
+
+`theories` lists what the shrews that you have studied think of you. It has no limit, and doesn't
+use up the day's study:
+
+    Pip    firm but fair: 3, but 1 after each dash
+    Tansy  not studied
+    Burr   no theory of you yet
+    Moss   a pushover: always 3, paid or not
+
+You still see into just one mind a day. The line for the day's shrew is up to date, and each other
+gives the last that you were shown. If that shrew has been back since, it may have changed its mind.
 
 In the closing report, `2+` is a visit that got 2 drops and was paid for, `2-` is one that wasn't,
 and `!` marks an offer that the theory gets wrong:
@@ -79,9 +90,19 @@ and `!` marks an offer that the theory gets wrong:
   "the same" just if the shrew has met you and would keep its theory.
 - The line that says it was testing you is made just if it was, and its plans were made at that
   visit. Printing these lines, and turning a theory into words, are only tested.
-- No study, and no look at the notes, changes the season or its run of chance.
+- No study, and no look at the notes or the list of theories, changes the season or its run of
+  chance.
 - All of a day's studies are of one shrew. That you do get a study each day, with the plans if it's
   of the visitor, is only tested.
+
+**The list of theories**
+- It has a line each for Pip, Tansy, Burr and Moss. A shrew is listed as not studied just if no
+  study of it has been granted this season.
+- The day's shrew is listed as it is now. Any other is listed as you last saw it: in a study, in a
+  list on a day that you studied it, or after an offer for which you had its plans.
+- A studied shrew's line is made from its proved theory at that time, or says that it has none if it
+  hadn't drunk from you. Turning a theory into words, and printing the lines, are only tested.
+- Asking for the list doesn't use up the day's study.
 
 **The report**
 - The nickname, the sentence and the diagram that it gives for a shrew's theory of you are made from
@@ -105,9 +126,9 @@ they are in the code. They don't say that the game always ends, or that it has e
 - That each of the 90 candidates offers what its sentence and its diagram say, for every way of
   replying to up to seven visits.
 - What's printed. A spectator reads whole games, keeps its own books, and checks every line from the
-  first morning on: the standings, each visit, each look of surprise, each study, the notes and the
-  report. The habit that's revealed for a neighbor has to explain every offer that it made. The
-  Tests line and the help text have tests of their own.
+  first morning on: the standings, each visit, each look of surprise, each study, the notes, the
+  list of theories and the report. The habit that's revealed for a neighbor has to explain every
+  offer that it made. The Tests line and the help text have tests of their own.
 - That each shrew does test you now and then, and that one neighbor is shrewd and the other flawed.
 - The shrews' own numbers, by the growth that they lead to in 40 recorded seasons.
 - The reading of what you type, and the error when it can't be read.
