@@ -54,9 +54,15 @@ and `!` marks an offer that the theory gets wrong:
       Neighbors  Rajah is a miser, and Lowii is a pushover
 
 ## What's proved
+The rules below rely on three things that are only tested:
+- Reading a line as an offer or a command.
+- That the prompt does what you ask: that it pours each offer that you can afford, and gives you a
+  fresh study each day, with the plans if it's of the visitor.
+- Turning a theory into words, and printing the lines.
+
 **Nectar and growth**
-- No plant gives more nectar than it has. An offer is refused exactly when the plant can't afford
-  it, and a refusal changes nothing.
+- No plant gives more nectar than it has. A plant that's told to pour an offer refuses just if it
+  can't afford it, and a refusal changes nothing.
 - Each plant brews 5 drops just once a day, and keeps what fits in its 9. Every drop is in its
   pitcher, was drunk by a shrew or went to its leaves.
 - A plant's growth is 6 mm for each dropping that shrews paid it, and 1 mm for each drop that
@@ -69,50 +75,49 @@ and `!` marks an offer that the theory gets wrong:
 - A season ends early just when you quit, or the input ends or can't be read. Otherwise all 20 days
   are played, and the report is of the season that was played.
 - You pour only the offer that was read from the whole of your latest line. Other lines and refused
-  offers change nothing. Reading a line as an offer, or as a command, is only tested.
+  offers change nothing.
 
 **Shrews**
 - Shrews start with no memories. A visit is added, as it happened, to the visitor's record of that
   plant, and to no other record of any shrew's.
-- A shrew's theory of a plant depends only on its own record there. It's the candidate that
-  mispredicts the fewest offers, then the one with the fewest states, and then the earliest.
+- A shrew's theory of a plant depends only on its own record there. Of a fixed list of candidates,
+  it's the one that mispredicts the fewest offers. A tie goes to the one with the fewest states, and
+  then to the earliest in the list.
 - A shrew goes to a plant that it hasn't met or has stayed away from for too long, if there's one.
-  Otherwise it goes where a best run of visits starts, by its theories. That's the best of all runs,
-  however far it plans.
+  Otherwise it goes where its best plan starts. By its theories, no plan of that length gains more.
 - It pays just if that beats dashing, unless it's testing. It tests only with a reply that's the
-  best for some candidate that fits nearly as well. Nobody pays on the last day.
+  best for some candidate that fits nearly as well as its theory. Nobody pays on the last day.
 
 **Studies**
 - A study is of the shrew that you asked for, as it is at that prompt. The theory that it gives,
-  the offer that's expected and the count of wrong offers are made from that shrew's proved theory.
+  the offer that's expected and the count of wrong offers come from that shrew's real theory.
 - The plans have a row for each offer that you can afford, and for no other. The visitor takes up
   the theory in your offer's row, and makes that row's reply just if it isn't testing. A row says
   "the same" just if the shrew has met you and would keep its theory.
-- The line that says it was testing you is made just if it was, and its plans were made at that
-  visit. Printing these lines, and turning a theory into words, are only tested.
-- No study, and no look at the notes or the list of theories, changes the season or its run of
-  chance.
-- All of a day's studies are of one shrew. That you do get a study each day, with the plans if it's
-  of the visitor, is only tested.
+- You're told that it was testing you just if it was, and you had its plans at that visit.
+- No study, and no look at the notes or the list of theories, changes the season or its luck.
+- All of a day's studies are of one shrew, which is "the day's shrew".
 
 **The list of theories**
 - It has a line each for Pip, Tansy, Burr and Moss. A shrew is listed as not studied just if no
   study of it has been granted this season.
 - The day's shrew is listed as it is now. Any other is listed as you last saw it: in a study, in a
-  list on a day that you studied it, or after an offer for which you had its plans.
-- A studied shrew's line is made from its proved theory at that time, or says that it has none if it
-  hadn't drunk from you. Turning a theory into words, and printing the lines, are only tested.
-- Asking for the list doesn't use up the day's study.
+  list on a day that you studied it, or in the row of its plans for the offer that you then made.
+  That a shrew stops being the day's at dawn is only tested.
+- A studied shrew's line gives its real theory at that time, or says that it has none if it hadn't
+  drunk from you by then.
+- Asking for the list doesn't use up the day's study. What's proved is that it never picks or
+  changes the day's shrew.
 
 **The report**
-- The nickname, the sentence and the diagram that it gives for a shrew's theory of you are made from
-  that proved theory. The Neighbors line has its proved theory of each that it has met, under the
-  right name. Turning a theory into words, and printing the lines, are only tested.
+- The nickname, the sentence and the diagram that it gives for a shrew come from that shrew's real
+  theory of you. The Neighbors line has its nickname for each neighbor that it has met, under the
+  right name.
 - If the season didn't reach day 20, the report's last line gives your growth, and says that there
   is no winner.
-- If it did, a report is made, even if you leave or the input can't be read on that day. Its last
-  line gives your growth, and the verdict that fits the three heights that the table is made from.
-  Laying out the table, and that no other line names a winner, are only tested.
+- If it did, there's a report, even if you leave or the input can't be read on that day. Its last
+  line gives your growth, and the verdict that fits the three heights in the table. Laying out the
+  table, and that no other line names a winner, are only tested.
 - No visit on day 20 changes any plant's height, so leaving on that day can't change the verdict.
 
 **Crashes**
