@@ -603,3 +603,31 @@ test "on the last day the list has all four shrews, if each has been studied" wi
     expect printed.ends_with("You grew 160 mm. You are the tallest pitcher on the ridge!\n")
   })
 }
+
+test "a stranger that has since drunk isn't listed as having no theory yet" with scenarios {
+  old_entry =
+    "    Pip    had no theory of you\n           (before its last visit to you)\n    Tansy  "
+  with_tool(() => {
+    // At the second list Pip is back, but its visit doesn't count until the offer is poured.
+    expect watch_commands(7, "study pip,333,theories,3,theories").count(old_entry) == 2
+  })
+}
+
+test "a theory from before a shrew's last visit has a note, until it's studied again"
+    with scenarios {
+  with_tool(() => {
+    printed = watch_commands(7, "3,study moss,3333330,theories,study moss,theories")
+    expect printed.contains("""
+          Burr   not studied
+          Moss   a pushover: always 3, paid or not
+                 (before its last visit to you)
+          You have 8 drops. Your offer? (0-3)
+          Moss thinks you are ALL BAIT, and expects 0 drops.
+      """)
+    expect printed.contains("""
+          Burr   not studied
+          Moss   all bait: 3 to a stranger, and 0 ever after
+          You have 8 drops. Your offer? (0-3)
+      """)
+  })
+}
