@@ -224,6 +224,12 @@ fn host(
     }
   }
 
+  // Whatever was glimpsed, no old theory is passed off as one that its shrew holds now.
+  claim every study.theories returned entries {
+    entries.size == shrew_count
+      and every id, shrew in (old season).shrews { study.is_honest(entries[id], shrew) }
+  }
+
   // A glimpse changes just when the player is shown that mind, and it's then of what was shown.
   claim every id, shrew in (old season).shrews {
     if id == trip.shrew and study.plans called {

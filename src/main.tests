@@ -339,6 +339,27 @@ test "looking before every offer of a whole season is true, and changes nothing"
   with_tool(() => expect_true_and_harmless(u64(seed), typed))
 }
 
+// Which of the player's offers it is. A season has about 40.
+type Turn = Int where 0 <= it < 40
+
+// Drawn requests are mostly few and busy. Here the studies are far apart, so the list gets old.
+test "the list is true at every prompt of a whole season, whenever each shrew was studied" (
+  seed: u64,
+  round: [Offer; 3],
+  study_times: [Turn; 4],
+) with scenarios {
+  var typed = List<Request>()
+  for turn, offer in all_season(round) {
+    for shrew in Regular.all {
+      if study_times[Int(shrew)] == turn { typed.push(:study(shrew)) }
+    }
+
+    typed.append([:theories, :offer(offer)])
+  }
+
+  with_tool(() => { _ = watch_requests(seed, typed) })
+}
+
 // Plays the commands, which have commas between them. A run of digits is an offer for each digit.
 fn watch_commands(seed: u64, commands: Str) -> Text {
   var input = "", typed = List<Request>()

@@ -22,6 +22,9 @@ data Sighting { shrew: Regular, plant: Int, visit: Visit, nectar_before: Int }
 // A row of a study of the visitor.
 data Forecast { reply: Reply, theory: Habit }
 
+// What the player was last told of a shrew's theory, which is none if it didn't have one.
+data Lesson { theory: Habit?, visits_since: Int = 0 }
+
 // A line that the player types.
 pub type Request = offer(Offer) | study(Regular?) | notes | theories
 
@@ -41,8 +44,8 @@ type Spectator {
   day: Int = 0,
   accounts: [Account; 3] = [Account {}; 3],
   sightings: List<Sighting> = [],
-  studies: Map<Int, Regular> = Map(),   // by day
-  learned: Map<Regular, Text> = Map(),  // the last that the player was told of each one's theory
+  studies: Map<Int, Regular> = Map(),  // by day
+  learned: Map<Regular, Lesson> = Map(),
 }
 
 // The game that printed this was given these lines, and then its input ended.
@@ -151,9 +154,10 @@ fn Spectator.watch_player(edit self, shrew: Regular) -> Bool {
 
   @read(["    {shrew.title} {drink}{look} and {exit}"])
   @enter(shrew, 0, Visit { offer, reply })
+  if edit @learned.get(shrew) is some(lesson) { lesson.visits_since += 1 }
   if not shown.is_empty() {
     expect best_fit(@record(shrew, 0)) == shown[offer].theory
-    @learned[shrew] = in_brief(shown[offer].theory)
+    @learned[shrew] = Lesson { theory: shown[offer].theory }
     if reply != shown[offer].reply { @read(["    {shrew.title} was testing you."]) }
   }
 
@@ -245,20 +249,41 @@ fn Spectator.read_notes(edit self) {
   }
 }
 
-fn Spectator.learn(edit self, shrew: Regular) {
+fn Spectator.theory_now(self, shrew: Regular) -> Habit? {
   record = @record(shrew, 0)
-  @learned[shrew] = if record.is_empty() {
-    "no theory of you yet"
-  } else {
-    in_brief(best_fit(record))
-  }
+  if record.is_empty() { none } else { best_fit(record) }
+}
+
+fn Spectator.learn(edit self, shrew: Regular) {
+  @learned[shrew] = Lesson { theory: @theory_now(shrew) }
 }
 
 // The list has news of the day's shrew, and of no other.
 fn Spectator.read_theories(edit self) {
   for shrew in Regular.all {
     if @studies.get(@day) == shrew { @learn(shrew) }
-    @read(["    {shrew.title.pad_end(5)}  {@learned.get(shrew) else "not studied"}"])
+    @read_entry(shrew)
+  }
+}
+
+fn Spectator.read_entry(edit self, shrew: Regular) {
+  heading = "    {shrew.title.pad_end(5)}  "
+  lesson = @learned.get(shrew) else {
+    @read(["{heading}not studied"])
+    return
+  }
+
+  words: Text = match lesson.theory {
+    some(theory) => in_brief(theory)
+    none if @record(shrew, 0).is_empty() => "no theory of you yet"
+    none => "had no theory of you"
+  }
+
+  @read(["{heading}{words}"])
+  match lesson.visits_since {
+    0 => { expect lesson.theory == @theory_now(shrew) }
+    1 => @read(["           (before its last visit to you)"])
+    else => @read(["           (before its last {lesson.visits_since} visits to you)"])
   }
 }
 

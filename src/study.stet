@@ -1,11 +1,11 @@
 // What the player sees in a shrew's mind.
-import ./habit { Offer, offer_after }
+import ./habit { Offer, Visit, offer_after }
 import ./narration { drops }
 import ./portrait { description, label }
 import ./report { comparison }
 import ./season { Season, Trip, player, shrew_count }
 import ./shrew { Character, Shrew }
-import ./theory { mispredictions, wrong_offers }
+import ./theory { mispredictions, theory_of, wrong_offers }
 
 // Each shrew as it was when the player last saw into its mind, or none if it was never studied.
 pub type Glimpses = [Shrew?; shrew_count]
@@ -67,6 +67,34 @@ fn row(season: Season, trip: Trip, offer: Offer) -> Text {
   is_same = not visitor.record(player).is_empty() and intent.theory == visitor.theory(player)
   words: Text = if is_same { "the same" } else { description(intent.theory.pattern) }
   "      {offer}      {if intent.reply == :pay { "pay   " } else { "dash  " }}{words}"
+}
+
+// The list's entry for this shrew gives no theory, or the one that it holds now, or else an older
+// one with a note of how many visits ago it held that.
+pub spec fn is_honest(entry: Text, shrew: Shrew) -> Bool {
+  heading = "    {shrew.character.title.pad_end(7)}"
+  record = shrew.record(player)
+  entry == "{heading}not studied" or any size in 0..=record.size {
+    entry == "{heading}{told_of(record[..size], record.size - size)}"
+  }
+}
+
+// The words for the theory that these visits led to, if the shrew has made `since` more.
+spec fn told_of(visits: [Visit], since: Int) -> Text {
+  if visits.is_empty() and since == 0 { return "no theory of you yet" }
+
+  pattern = theory_of(visits).pattern
+  words: Text = if visits.is_empty() {
+    "had no theory of you"
+  } else {
+    "{label(pattern)}: {description(pattern)}"
+  }
+
+  match since {
+    0 => words
+    1 => "{words}\n           (before its last visit to you)"
+    else => "{words}\n           (before its last {since} visits to you)"
+  }
 }
 
 // A line for each shrew. It isn't given the season, so it can't show a mind that has since changed.
