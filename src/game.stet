@@ -1,4 +1,5 @@
 // Plays a season with the person at the terminal, a line at a time.
+import arrays
 import io
 import ./habit { Offer }
 import ./narration
@@ -6,7 +7,7 @@ import ./plant { NotEnoughNectar }
 import ./report
 import ./season { Season, Trip, has_visited_today, is_day_done, player, shrew_count }
 import ./shrew { Character }
-import ./study { Glimpses }
+import ./study { Glimpses, is_continued }
 
 // A study with no name is of the visitor.
 type Command = offer(Offer) | study(Character?) | notes | theories | help | quit
@@ -99,6 +100,7 @@ fn play_days(edit season: Season, edit input: io.Reader) {
     invariant is_day_done(season)
     invariant every id in 0..shrew_count { (glimpses[id] is not none) == was_studied(id) }
     invariant is_as_last_left(glimpses)
+    invariant are_from_the_past(glimpses, season)
 
     trips = season.dawn()
     var studied: Character? = none  // This is kept out of the season, which looking never changes.
@@ -118,6 +120,7 @@ fn play_days(edit season: Season, edit input: io.Reader) {
       invariant every id in 0..shrew_count { (glimpses[id] is not none) == was_studied(id) }
       invariant if studied is some(subject) { was_studied(Int(subject)) }
       invariant is_as_last_left(glimpses)
+      invariant are_from_the_past(glimpses, season)
 
       if trip.plant != player {
         visit_neighbor(edit season, trip)
@@ -138,11 +141,19 @@ spec fn is_as_last_left(glimpses: Glimpses) -> Bool {
   host never called or (last host(_, _, _, left, _) returned _ and glimpses == left)
 }
 
-// It's the same day, and this shrew alone has one more visit in its diary.
+// Each glimpse is of its shrew as it is now, or as it was some visits ago.
+spec fn are_from_the_past(glimpses: Glimpses, season: Season) -> Bool {
+  every id in 0..shrew_count {
+    if glimpses[id] is some(seen) { is_continued(seen, season.shrews[id]) }
+  }
+}
+
+// It's the same day, this shrew alone has one more visit in its diary, and none has forgotten one.
 spec fn is_one_visit_later(earlier: Season, later: Season, visitor: Int) -> Bool {
   later.day == earlier.day and every shrew in 0..shrew_count {
     later.shrews[shrew].diary.size
-      == earlier.shrews[shrew].diary.size + if shrew == visitor { 1 } else { 0 }
+        == earlier.shrews[shrew].diary.size + if shrew == visitor { 1 } else { 0 }
+      and is_continued(earlier.shrews[shrew], later.shrews[shrew])
   }
 }
 
@@ -182,6 +193,7 @@ fn host(
   edit input: io.Reader,
 ) -> Hosting {
   proved require trip.plant == player and not has_visited_today(season, trip.shrew)
+  proved require are_from_the_past(glimpses, season)
 
   // The only offer that's ever poured is the one on the line that was just typed.
   claim before Season.serve(_, served_trip, offer) {
@@ -222,6 +234,11 @@ fn host(
         listed[id] == old glimpses[id]
       }
     }
+  }
+
+  // The list's notes count each visit whose offer was poured, and not the one that's waiting.
+  claim before study.theories(_, visit_counts) {
+    every id, shrew in (old season).shrews { visit_counts[id] == shrew.record(player).size }
   }
 
   // Whatever was glimpsed, no old theory is passed off as one that its shrew holds now.
@@ -287,7 +304,13 @@ fn host(
       some(:theories) => {
         // The player sees into one mind a day, so only the day's shrew is brought up to date.
         if studied is some(subject) { glimpses[Int(subject)] = season.shrews[Int(subject)] }
-        print_lines(study.theories(glimpses))
+        visit_counts = arrays.map(season.shrews, shrew => Size(shrew.record(player).size))
+        entries = study.theories(glimpses, visit_counts)
+        prove every id, shrew in season.shrews { study.is_honest(entries[id], shrew) } by {
+          study.entry_is_honest(glimpses, visit_counts, shrew)
+        }
+
+        print_lines(entries)
       }
       some(:help) => Console.print(narration.rules())
       some(:quit) => return :left

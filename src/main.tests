@@ -511,9 +511,9 @@ test "on the last day a study shows a dash for every offer" with scenarios {
   })
 }
 
-// What each list of theories in a game says of one shrew.
+// What each list of theories in a game says of one shrew, with any note on the same line.
 fn listed(printed: Str, shrew: Regular) -> List<Text> {
-  lines = printed.lines()
+  lines = printed.replace("\n           (", " (").lines().map(line => "{line}")
   var entries = List<Text>()
   for at, line in lines {
     if line.starts_with("    Pip    ") and lines[at + 1].starts_with("    Tansy  ") {
@@ -526,12 +526,13 @@ fn listed(printed: Str, shrew: Regular) -> List<Text> {
 
 const pushover = "a pushover: always 3, paid or not"
 const firm = "firm but fair: 3, but 1 after each dash"
+const last_visit = "(before its last visit to you)"
 
 test "the list doesn't show that a second shrew has changed its mind" with scenarios {
   with_tool(() => {
     // Pip is studied on day 3, and changes its mind on day 4. Burr is day 5's shrew.
     printed = watch_commands(7, "333,study pip,31,theories,study,theories,113,study pip,theories")
-    expect listed(printed, :pip) == [pushover, pushover, firm]
+    expect listed(printed, :pip) == ["{pushover} {last_visit}", "{pushover} {last_visit}", firm]
   })
 }
 
@@ -540,7 +541,7 @@ test "the list keeps the theory that an offer led to just if the plans showed it
     // Moss is studied on day 1 and Pip on day 2, before either has drunk. Only Moss showed plans.
     printed = watch_commands(7, "study,3,study pip,33,theories")
     expect listed(printed, :moss) == [pushover]
-    expect listed(printed, :pip) == ["no theory of you yet"]
+    expect listed(printed, :pip) == ["had no theory of you {last_visit}"]
   })
 }
 

@@ -10,6 +10,13 @@ import ./theory { mispredictions, theory_of, wrong_offers }
 // Each shrew as it was when the player last saw into its mind, or none if it was never studied.
 pub type Glimpses = [Shrew?; shrew_count]
 
+// The later one remembers all the visits to the player that the earlier did, and perhaps more.
+pub spec fn is_continued(earlier: Shrew, later: Shrew) -> Bool {
+  known = earlier.record(player)
+  record = later.record(player)
+  known.size <= record.size and record[..known.size] == known
+}
+
 // What the shrew believes now, in the report's words.
 pub fn beliefs(shrew: Shrew) -> List<Text> {
   spec title = shrew.character.title
@@ -97,29 +104,59 @@ spec fn told_of(visits: [Visit], since: Int) -> Text {
   }
 }
 
-// A line for each shrew. It isn't given the season, so it can't show a mind that has since changed.
-pub fn theories(glimpses: Glimpses) -> List<Text> {
+// An entry for each shrew, given how many times each has visited the player. It isn't given the
+// season, so it can't show a mind that has since changed.
+pub fn theories(glimpses: Glimpses, visit_counts: [Size; shrew_count]) -> List<Text> {
   claim result == [
-    "    Pip    {gist(glimpses[0])}",
-    "    Tansy  {gist(glimpses[1])}",
-    "    Burr   {gist(glimpses[2])}",
-    "    Moss   {gist(glimpses[3])}",
+    "    Pip    {gist(glimpses[0], visit_counts[0])}",
+    "    Tansy  {gist(glimpses[1], visit_counts[1])}",
+    "    Burr   {gist(glimpses[2], visit_counts[2])}",
+    "    Moss   {gist(glimpses[3], visit_counts[3])}",
   ]
 
-  Character.all.map(character => "    {character.title.pad_end(7)}{gist(glimpses[Int(character)])}")
+  Character.all.map(character => {
+    id = Int(character)
+    "    {character.title.pad_end(7)}{gist(glimpses[id], visit_counts[id])}"
+  })
 }
 
-fn gist(glimpse: Shrew?) -> Text {
+// An entry is honest if its glimpse is of the shrew's own past, and its count is up to date.
+pub proof fn entry_is_honest(glimpses: Glimpses, visit_counts: [Size; shrew_count], shrew: Shrew) {
+  id = Int(shrew.character)
+  record = shrew.record(player)
+
+  require visit_counts[id] == record.size
+  require if glimpses[id] is some(seen) { is_continued(seen, shrew) }
+
+  claim is_honest(theories(glimpses, visit_counts)[id], shrew)
+
+  if glimpses[id] is some(seen) {
+    size = seen.record(player).size
+    prove gist(glimpses[id], visit_counts[id]) == told_of(record[..size], record.size - size)
+  }
+}
+
+fn gist(glimpse: Shrew?, visit_count: Size) -> Text {
   claim match glimpse {
     none => result == "not studied"
-    some(seen) if seen.record(player).is_empty() => result == "no theory of you yet"
-    some(seen) =>
-      result == "{label(seen.theory(player).pattern)}: {description(seen.theory(player).pattern)}"
+    some(seen) => result == told_of(seen.record(player), visit_count - seen.record(player).size)
   }
 
   shrew = glimpse else return "not studied"
-  if shrew.record(player).is_empty() { return "no theory of you yet" }
+  record = shrew.record(player)
+  since = visit_count - record.size
+  if record.is_empty() {
+    return if since == 0 { "no theory of you yet" } else { "had no theory of you{age_note(since)}" }
+  }
 
   pattern = shrew.theory(player).pattern
-  "{label(pattern)}: {description(pattern)}"
+  "{label(pattern)}: {description(pattern)}{age_note(since)}"
+}
+
+// A note goes on a line of its own, below the theory.
+fn age_note(visits_since: Int) -> Text {
+  if visits_since == 0 { return "" }
+
+  visits = if visits_since == 1 { "visit" } else { "{visits_since} visits" }
+  "\n           (before its last {visits} to you)"
 }
