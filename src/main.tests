@@ -653,3 +653,52 @@ test "a theory from before a shrew's last visit has a note, until it's studied a
       """)
   })
 }
+
+test "a note counts each offer that's poured, and no refusal or visit to a neighbor"
+    with scenarios {
+  commands =
+    "3,study moss,333111,theories,3,study tansy,33,study moss,theories,333,theories," + "2,theories"
+  with_tool(() => {
+    // Moss is waiting at the first three lists, and the last 3 is refused.
+    printed = watch_commands(7, commands)
+    expect listed(printed, :moss) == [
+      pushover,
+      "{pushover} {last_visit}",
+      "{pushover} (before its last 2 visits to you)",
+      "{pushover} (before its last 3 visits to you)",
+    ]
+    expect listed(printed, :tansy) == ["not studied", firm, firm, firm]
+  })
+}
+
+test "a visit gets no note if its theory was shown in the plans, or in that day's list"
+    with scenarios {
+  with_tool(() => {
+    expect listed(watch_commands(7, "3333,study,1,theories"), :pip) == [firm]
+
+    // Tansy is studied on day 5 before it comes, and the last list in each game is on day 6.
+    expect listed(watch_commands(7, "33331,study tansy,11,theories,3,theories"), :tansy)
+      == [firm, firm]
+    expect listed(watch_commands(7, "33331,study tansy,113,theories"), :tansy)
+      == ["{pushover} {last_visit}"]
+  })
+}
+
+test "the list has eight lines when every theory is old" with scenarios {
+  commands = "study burr,3,study moss,33,study pip,3,study tansy,"
+    + "11133333203331032013313331331333313,theories,1"
+  with_tool(() => {
+    printed = watch_commands(7, commands)
+    expect printed.contains("""
+          Pip    a pushover: always 3, paid or not
+                 (before its last 8 visits to you)
+          Tansy  a pushover: always 3, paid or not
+                 (before its last 8 visits to you)
+          Burr   had no theory of you
+                 (before its last 13 visits to you)
+          Moss   a pushover: always 3, paid or not
+                 (before its last 7 visits to you)
+      """)
+    expect printed.ends_with("You grew 167 mm. You are the tallest pitcher on the ridge!\n")
+  })
+}
