@@ -1,12 +1,5 @@
 # Notes
 
-## Open question
-- Should `theories` be an exception to rule 11? Its ticket asks what each shrew that I've studied
-  thinks of me, and doesn't name that rule. If every line were up to date, four studies would let me
-  read four minds a day for the rest of the season. So the rule is kept, and only the day's shrew is
-  sure to be up to date. Any other line gives the last that I was shown, even "no theory of you yet"
-  for a shrew that has drunk from me since.
-
 ## Rules that must always hold
 1. No plant gives more nectar than it has, and no drop appears or vanishes unaccounted for.
 2. A shrew's theory of me is the candidate that mispredicts the fewest of my recorded offers, and
@@ -23,7 +16,10 @@
     shown unless it's testing, and then I'm told.
 11. I never see into more than one shrew's mind in a day. That's about studies and the list of
     theories: a look of surprise uses up nothing, and the closing report still gives all four.
+    A note in the list tells me nothing that I couldn't count from what was already printed.
 12. The list of theories gives none for a shrew that I have never studied.
+13. A theory that's listed without a note is the one that the shrew holds now.
+14. A note's number is just how many times that shrew has visited me since the theory shown.
 
 ## Other rules
 - The candidates are a fixed list of 90 machines with one to four states, each of which can be told
@@ -61,11 +57,17 @@
 - `notes` has no limit. It prints every visit so far in twelve lines: Pip, Tansy, Burr and Moss,
   each at the three plants.
 - `theories` has no limit, uses up no study and shows no plans. It prints a line each for Pip,
-  Tansy, Burr and Moss: its nickname for me and its theory, or "no theory of you yet", or "not
-  studied" if I haven't studied it this season. A study that was refused doesn't count.
+  Tansy, Burr and Moss: its nickname for me and its theory, or "not studied" if I haven't studied it
+  this season. A study that was refused doesn't count. "No theory of you yet" is only for a shrew
+  that has never visited me. One that had none when I last looked, and has been since, "had no
+  theory of you".
 - The list gives what the day's shrew thinks now. For any other it gives the last that I was shown:
-  in a study, in an earlier list, or in the row of its plans for the offer that I then made. A line
-  that's out of date isn't marked.
+  in a study, in an earlier list, or in the row of its plans for the offer that I then made.
+- If a shrew has visited me since the theory on its line, a note follows on a line of its own,
+  eleven spaces in: "(before its last visit to you)", or "(before its last 2 visits to you)". It's
+  there whether or not the shrew has changed its mind. The day's shrew and "not studied" have none.
+- A visit counts toward a note once I have poured my offer, even 0. The visitor that's waiting, a
+  refused offer and a visit to a neighbor don't count.
 - The seed gives one neighbor a shrewd habit and the other a flawed one. They treat each shrew
   separately, give what's left when they run low, and are revealed at the end.
 - `quit`, `q` or the end of the input ends the season there, prints the report and exits with 0.

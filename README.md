@@ -36,9 +36,11 @@ use up the day's study:
     Tansy  not studied
     Burr   no theory of you yet
     Moss   a pushover: always 3, paid or not
+           (before its last 2 visits to you)
 
 You still see into just one mind a day. The line for the day's shrew is up to date, and each other
-gives the last that you were shown. If that shrew has been back since, it may have changed its mind.
+gives the last that you were shown. If that shrew has been back since, a note says how often, and it
+may or may not have changed its mind. A theory with no note is the one that the shrew holds now.
 
 In the closing report, `2+` is a visit that got 2 drops and was paid for, `2-` is one that wasn't,
 and `!` marks an offer that the theory gets wrong:
@@ -104,8 +106,11 @@ The rules below rely on three things that are only tested:
 - The day's shrew is listed as it is now. Any other is listed as you last saw it: in a study, in a
   list on a day that you studied it, or in the row of its plans for the offer that you then made.
   That a shrew stops being the day's at dawn is only tested.
-- A studied shrew's line gives its real theory at that time, or says that it has none if it hadn't
-  drunk from you by then.
+- A studied shrew's line gives its real theory at that time. If it hadn't drunk from you by then,
+  the line says "no theory of you yet" if it still hasn't, and otherwise "had no theory of you".
+- A studied shrew's line has a note just if that shrew has visited you since, and the note says how
+  many times. It depends on nothing but that count, and no other line has one.
+- A theory that's listed without a note is the one that the shrew holds now.
 - Asking for the list doesn't use up the day's study. What's proved is that it never picks or
   changes the day's shrew.
 
