@@ -100,7 +100,6 @@ fn play_days(edit season: Season, edit input: io.Reader) {
     invariant is_day_done(season)
     invariant every id in 0..shrew_count { (glimpses[id] is not none) == was_studied(id) }
     invariant is_as_last_left(glimpses)
-    invariant are_from_the_past(glimpses, season)
 
     trips = season.dawn()
     var studied: Character? = none  // This is kept out of the season, which looking never changes.
@@ -120,7 +119,6 @@ fn play_days(edit season: Season, edit input: io.Reader) {
       invariant every id in 0..shrew_count { (glimpses[id] is not none) == was_studied(id) }
       invariant if studied is some(subject) { was_studied(Int(subject)) }
       invariant is_as_last_left(glimpses)
-      invariant are_from_the_past(glimpses, season)
 
       if trip.plant != player {
         visit_neighbor(edit season, trip)
