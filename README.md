@@ -109,7 +109,7 @@ The rules below rely on three things that are only tested:
 - A studied shrew's line gives its real theory at that time. If it hadn't drunk from you by then,
   the line says "no theory of you yet" if it still hasn't, and otherwise "had no theory of you".
 - A studied shrew's line has a note just if that shrew has visited you since, and the note says how
-  many times. It depends on nothing but that count, and no other line has one.
+  many times. Its words depend on nothing but that count. "Not studied" never has a note.
 - A theory that's listed without a note is the one that the shrew holds now.
 - Asking for the list doesn't use up the day's study. What's proved is that it never picks or
   changes the day's shrew.
