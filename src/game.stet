@@ -1,5 +1,4 @@
 // Plays a season with the person at the terminal, a line at a time.
-import arrays
 import io
 import ./habit { Offer }
 import ./narration
@@ -302,7 +301,7 @@ fn host(
       some(:theories) => {
         // The player sees into one mind a day, so only the day's shrew is brought up to date.
         if studied is some(subject) { glimpses[Int(subject)] = season.shrews[Int(subject)] }
-        visit_counts = arrays.map(season.shrews, shrew => Size(shrew.record(player).size))
+        visit_counts = season.shrews.map(shrew => Size(shrew.record(player).size))
         entries = study.theories(glimpses, visit_counts)
         prove every id, shrew in season.shrews { study.is_honest(entries[id], shrew) } by {
           study.entry_is_honest(glimpses, visit_counts, shrew)

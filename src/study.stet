@@ -106,7 +106,8 @@ spec fn told_of(visits: [Visit], since: Int) -> Text {
 
 // An entry for each shrew, given how many times each has visited the player. It isn't given the
 // season, so it can't show a mind that has since changed.
-pub fn theories(glimpses: Glimpses, visit_counts: [Size; shrew_count]) -> List<Text> {
+pub fn theories(glimpses: Glimpses, visit_counts: [Size]) -> List<Text> {
+  require visit_counts.size == shrew_count
   claim result == [
     "    Pip    {gist(glimpses[0], visit_counts[0])}",
     "    Tansy  {gist(glimpses[1], visit_counts[1])}",
@@ -121,11 +122,11 @@ pub fn theories(glimpses: Glimpses, visit_counts: [Size; shrew_count]) -> List<T
 }
 
 // An entry is honest if its glimpse is of the shrew's own past, and its count is up to date.
-pub proof fn entry_is_honest(glimpses: Glimpses, visit_counts: [Size; shrew_count], shrew: Shrew) {
+pub proof fn entry_is_honest(glimpses: Glimpses, visit_counts: [Size], shrew: Shrew) {
   id = Int(shrew.character)
   record = shrew.record(player)
 
-  require visit_counts[id] == record.size
+  require visit_counts.size == shrew_count and visit_counts[id] == record.size
   require if glimpses[id] is some(seen) { is_continued(seen, shrew) }
 
   claim is_honest(theories(glimpses, visit_counts)[id], shrew)
