@@ -702,3 +702,91 @@ test "the list has eight lines when every theory is old" with scenarios {
     expect printed.ends_with("You grew 167 mm. You are the tallest pitcher on the ridge!\n")
   })
 }
+
+test "a player who is level with the taller neighbor ties" with scenarios {
+  commands =
+    "2323130122230112333,study,33,study,3,study moss,23,study pip,3,theories,323,theories,2313"
+  with_tool(() => {
+    printed = watch_commands(2, commands)
+    for nickname in ["A SULKER", "PATIENT", "A HAGGLER"] {
+      expect ending(printed).contains(" thinks you are {nickname}.\n")
+    }
+
+    expect printed.ends_with("""
+      You        32           71         14           27  111 mm
+      Rajah      34           75         15           21  111 mm
+      Lowii      14           10          2           81   93 mm
+
+      You grew 111 mm. You tie for tallest on the ridge.
+
+      """)
+  })
+}
+
+test "a player who is level with the shorter neighbor has been outgrown by one" with scenarios {
+  commands = "322231212110203,study pip,3,study moss,theories,321,study,notes,303"
+  with_tool(() => {
+    printed = watch_commands(184, commands)
+    for nickname in ["NEARLY A SAINT", "SLOW TO FORGIVE"] {
+      expect ending(printed).contains(" thinks you are {nickname}.\n")
+    }
+
+    expect printed.ends_with("""
+      You        22           40          9           54  108 mm
+      Rajah      13           13          5           78  108 mm
+      Lowii      45           85         30           15  195 mm
+
+      You grew 108 mm. One neighbor has outgrown you.
+
+      """)
+  })
+}
+
+test "a refused offer doesn't age the list, or free the day's study" with scenarios {
+  with_tool(() => {
+    printed = watch_commands(7, "333311133333,study,3,theories,study tansy,2,theories,0,theories")
+    expect printed.contains("    You don't have that much nectar.")
+    expect printed.contains("    You have already studied Moss today.")
+    expect listed(printed, :moss) == [pushover, pushover, pushover]
+    expect printed.ends_with("You grew 63 mm. {no_winner}\n")
+  })
+}
+
+test "a line may end with CR LF, and the last one with nothing" with scenarios {
+  with_tool(() => {
+    printed = transcript("\r\n4\r\n-1\r\n1 2\r\nH\r\n?\r\n02\r\n\t3 \r\n1")
+    expect printed == transcript("\n4\n-1\n1 2\nhelp\nhelp\n2\n3\n1\n")
+    expect printed.count("    Type a number from 0 to 3, or help, or quit.") == 4
+    expect printed.ends_with("You grew 6 mm. {no_winner}\n")
+  })
+}
+
+test "the largest seed has a season" with scenarios {
+  with_tool(() => {
+    printed = watch_commands(18446744073709551615, "2,study,10")
+    expect printed.starts_with("NECTAR FOR DROPPINGS (season 18446744073709551615)\n")
+    expect printed.ends_with("You grew 3 mm. {no_winner}\n")
+  })
+}
+
+test "a seed that's too large, or isn't a number, starts no game" with scenarios {
+  (seed, complaint) = each(("18446744073709551616", "range"), ("soon", "integer"))
+  with_tool(() => {
+    outcome = run_command("--seed {seed}", input: "3\n")
+    expect outcome.exit_code == 2 and outcome.stdout == "" and outcome.stderr.contains(complaint)
+  })
+}
+
+test "--help lists the options, and starts no game" with scenarios {
+  with_tool(() => {
+    outcome = run_command("--help", input: "3\n")
+    expect outcome.exit_code == 0
+    expect outcome.stdout == """
+      usage: nectar [options]
+      Nectar for Droppings: trade with tree shrews who study your habits.
+        --seed N  replay the season that has this number
+        -h, --help
+
+      """
+  })
+}
