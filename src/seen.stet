@@ -1,0 +1,159 @@
+// What the player has seen of the shrews' minds, and the rule of one mind a day. It's all kept out
+// of the season, which looking never changes.
+import ./plant { season_days }
+import ./season { Season, Trip, player, shrew_count }
+import ./shrew { Character }
+import ./study { Glimpses, is_continued }
+
+// The player has already studied this other shrew today.
+pub data AlreadyStudied { character: Character }
+
+// It's unique so that nobody can look through a copy, and leave no trace in the original.
+pub unique type Seen {
+  pub readonly subjects: [Character?; season_days + 1],  // the shrew that was studied, by day
+  pub readonly glimpses: Glimpses,
+  pub readonly has_seen_plans: Bool,  // at the visit that's under way
+}
+  // There's a glimpse of a shrew just if it has been studied, on any day.
+  claim every id in 0..shrew_count {
+    (@glimpses[id] is not none) == @subjects.has(Character.all[id])
+  }
+  // Once a shrew is a day's, it stays so, and nothing but a study uses up a day's.
+  claim every method {
+    every day, subject in old @subjects {
+      if subject is not none { @subjects[day] == subject }
+    }
+  }
+  claim every pub method {
+    if @subjects != old @subjects { study.beliefs called }
+  }
+  // The player learns nothing that wasn't shown in a study, a list or the visitor's plans.
+  claim every pub method {
+    @glimpses == old @glimpses
+      or study.beliefs called
+      or study.theories called
+      or old @has_seen_plans
+  }
+
+pub fn Seen.new() -> Seen {
+  claim every subject in result.subjects { subject is none }
+  claim every glimpse in result.glimpses { glimpse is none }
+  claim not result.has_seen_plans
+
+  Seen { subjects: [none; season_days + 1], glimpses: [none; shrew_count], has_seen_plans: false }
+}
+
+// One mind a day. This is the only code that picks the day's shrew, or takes a glimpse.
+fn Seen.look_into(edit self, season: Season, subject: Character) {
+  if @subjects[season.day] is some(earlier) and earlier != subject {
+    fail AlreadyStudied { character: earlier }
+  }
+
+  @subjects[season.day] = subject
+  @glimpses[Int(subject)] = season.shrews[Int(subject)]
+}
+
+fn Seen.look_again(edit self, season: Season) {
+  claim @subjects == old @subjects and @has_seen_plans == old @has_seen_plans
+  claim has_only_todays_news(self, old @glimpses, season)
+
+  if @subjects[season.day] is some(subject) {
+    @look_into(season, subject) catch _ { never }
+  }
+}
+
+// The day's shrew, if there is one, is glimpsed as it is now, and nothing is new of any other.
+spec fn has_only_todays_news(seen: Seen, earlier: Glimpses, season: Season) -> Bool {
+  every id in 0..shrew_count {
+    if seen.subjects[season.day] is some(subject) and Int(subject) == id {
+      seen.glimpses[id] == season.shrews[id]
+    } else {
+      seen.glimpses[id] == earlier[id]
+    }
+  }
+}
+
+// Each glimpse is of its shrew as it is now, or as it was some visits ago.
+spec fn is_from_the_past(seen: Seen, season: Season) -> Bool {
+  every id in 0..shrew_count {
+    if seen.glimpses[id] is some(glimpse) { is_continued(glimpse, season.shrews[id]) }
+  }
+}
+
+// What each visit expects to find, and leaves for the next.
+pub spec fn is_between_visits(seen: Seen, season: Season) -> Bool {
+  is_from_the_past(seen, season) and not seen.has_seen_plans
+}
+
+// Returns the lines of a study, which has the plans if it's of the shrew that's on this trip.
+pub fn Seen.study(edit self, season: Season, trip: Trip, subject: Character) -> List<Text> {
+  // A study is refused just if another shrew is the day's, and then nothing is shown or changed.
+  spec earlier = old @subjects[season.day]
+  claim fails == (earlier is not none and earlier != subject)
+  claim (study.beliefs called) == succeeds
+  claim if fails { @subjects == old @subjects and @glimpses == old @glimpses }
+  claim if succeeds {
+    @subjects[..] == (old @subjects).with_item_at(season.day, subject)
+      and has_only_todays_news(self, old @glimpses, season)
+  }
+
+  // It's of the shrew that was asked for, as it is now, and only the visitor has plans to show.
+  claim before study.beliefs(shrew) { shrew == season.shrews[Int(subject)] }
+  claim before study.plans(current, shown_trip) {
+    identical(current, season) and shown_trip == trip
+  }
+
+  claim (study.plans called) == (succeeds and Int(subject) == trip.shrew)
+  claim @has_seen_plans == (old @has_seen_plans or study.plans called)
+
+  @look_into(season, subject)
+  var lines = study.beliefs(season.shrews[Int(subject)])
+  if Int(subject) == trip.shrew {
+    lines.append(study.plans(season, trip))
+    @has_seen_plans = true
+  }
+
+  lines
+}
+
+// Returns the lines of the list of theories.
+pub fn Seen.list(edit self, season: Season) -> List<Text> {
+  proved require is_from_the_past(self, season)
+
+  claim @subjects == old @subjects and @has_seen_plans == old @has_seen_plans
+  claim has_only_todays_news(self, old @glimpses, season)
+
+  // It's of those glimpses, and counts each visit whose offer was poured, but not one that waits.
+  claim study.theories called
+  claim every study.theories(listed, visit_counts) returned lines {
+    result == lines
+      and listed == @glimpses
+      and every id, shrew in season.shrews { visit_counts[id] == shrew.record(player).size }
+  }
+
+  // Whatever was glimpsed, no old theory is passed off as one that its shrew holds now.
+  claim result.size == shrew_count
+  claim every id, shrew in season.shrews { study.is_honest(result[id], shrew) }
+
+  @look_again(season)
+  visit_counts = season.shrews.map(shrew => Size(shrew.record(player).size))
+  entries = study.theories(@glimpses, visit_counts)
+  prove every id, shrew in season.shrews { study.is_honest(entries[id], shrew) } by {
+    study.entry_is_honest(@glimpses, visit_counts, shrew)
+  }
+
+  entries
+}
+
+// The offer has been poured. If the plans were seen, they showed the theory that it has led to.
+pub fn Seen.end_visit(edit self, season: Season) {
+  claim @subjects == old @subjects and not @has_seen_plans
+  claim if old @has_seen_plans {
+    has_only_todays_news(self, old @glimpses, season)
+  } else {
+    @glimpses == old @glimpses
+  }
+
+  if @has_seen_plans { @look_again(season) }
+  @has_seen_plans = false
+}
