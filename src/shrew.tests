@@ -5,7 +5,7 @@ import ./helpers { record }
 // A shrew that has made these visits to plant 0, after finding the other two dry.
 fn shrew_after(character: Character, visits: Str) -> Shrew {
   var diary = List<Entry>()
-  for plant, text in [visits, "0p 0p 0d 0d", "0p 0p 0d 0d"] {
+  for plant, text in [visits, "0+ 0+ 0- 0-", "0+ 0+ 0- 0-"] {
     diary = record(text).map(visit => Entry { plant, visit, is_test: false }) + diary
   }
 
@@ -56,36 +56,36 @@ test "a shrew finds the best plant, and learns that it has to pay there" {
 }
 
 test "a shrew that has never seen a dash punished mostly dashes" {
-  entries = answers(shrew_after(:tansy, "3d 3d 3d 3d 3d 3d 3p 3p"), 3, 10)
+  entries = answers(shrew_after(:tansy, "3- 3- 3- 3- 3- 3- 3+ 3+"), 3, 10)
   expect entries.all(entry => entry.visit.reply == :dash and not entry.is_test)
 }
 
 test "a shrew that's in doubt sometimes tests whether a dash is forgiven" {
-  entries = answers(shrew_after(:tansy, "3d 0p 3p"), 3, 10)
+  entries = answers(shrew_after(:tansy, "3- 0+ 3+"), 3, 10)
   expect entries.all(entry => entry.is_test == (entry.visit.reply == :dash))
   expect 15 <= entries.count(entry => entry.is_test) <= 45
 }
 
 test "a shrew that's sure of its theory doesn't test it" {
-  entries = answers(shrew_after(:burr, "3d 0p 3p 3d 0d 0p 3p"), 3, 10)
+  entries = answers(shrew_after(:burr, "3- 0+ 3+ 3- 0- 0+ 3+"), 3, 10)
   expect entries.all(entry => entry.visit.reply == :pay and not entry.is_test)
 }
 
 test "the offer at hand counts toward the reply" {
-  shrew = shrew_after(:burr, "3d")
+  shrew = shrew_after(:burr, "3-")
   expect answers(shrew, 3, 10).all(entry => entry.is_test == (entry.visit.reply == :pay))
   expect answers(shrew, 0, 10).all(entry => entry.is_test == (entry.visit.reply == :dash))
 }
 
 test "nobody pays on the last day" {
-  entries = answers(shrew_after(each(Character.all), "3d 0p 3p"), 3, 1)
+  entries = answers(shrew_after(each(Character.all), "3- 0+ 3+"), 3, 1)
   expect entries.all(entry => entry.visit.reply == :dash)
 }
 
 test "a shrew's scheme takes all that its theory lets it get away with" {
-  expect shrew_after(:tansy, "2d 2d").scheme(0, 4) == record("2d 2d 2d 2d")
-  expect shrew_after(:tansy, "3d 0p 3d").scheme(0, 4) == record("0p 3p 3p 3p")
-  expect shrew_after(:tansy, "3d 3p 3d 3d 0p 3p").scheme(0, 4) == record("3d 3p 3d 3p")
+  expect shrew_after(:tansy, "2- 2-").scheme(0, 4) == record("2- 2- 2- 2-")
+  expect shrew_after(:tansy, "3- 0+ 3-").scheme(0, 4) == record("0+ 3+ 3+ 3+")
+  expect shrew_after(:tansy, "3- 3+ 3- 3- 0+ 3+").scheme(0, 4) == record("3- 3+ 3- 3+")
 }
 
 test "a shrew sometimes pays at its very first meeting" {
@@ -128,7 +128,7 @@ test "whatever it's offered, a shrew follows its best plan unless it's exploring
 }
 
 test "every shrew sometimes dashes to test a plant's patience" {
-  entries = answers(shrew_after(each(Character.all), "3d 0p 3p"), 3, 10)
+  entries = answers(shrew_after(each(Character.all), "3- 0+ 3+"), 3, 10)
   expect entries.any(entry => entry.is_test and entry.visit.reply == :dash)
   expect entries.count(entry => entry.is_test) < 50
 }

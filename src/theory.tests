@@ -4,23 +4,23 @@ import ./helpers { record }
 test "an offer is judged by the replies before it" {
   tit_for_tat = Habit(:tit_for_tat(3, 0))
   expect mispredictions(tit_for_tat, []) == 0
-  expect mispredictions(tit_for_tat, record("3p 3d 0p 3d")) == 0
-  expect mispredictions(tit_for_tat, record("3d 3p 3p 1d 0d")) == 2
+  expect mispredictions(tit_for_tat, record("3+ 3- 0+ 3-")) == 0
+  expect mispredictions(tit_for_tat, record("3- 3+ 3+ 1- 0-")) == 2
 }
 
 test "the simpler model wins a tie" {
   expect best_fit([]).pattern == :steady(0)
-  expect best_fit(record("2p 2p 2p")).pattern == :steady(2)
-  expect best_fit(record("2p 2d 0p")).pattern == :tit_for_tat(2, 0)
+  expect best_fit(record("2+ 2+ 2+")).pattern == :steady(2)
+  expect best_fit(record("2+ 2- 0+")).pattern == :tit_for_tat(2, 0)
 }
 
 test "fewer mispredictions beat simplicity" {
-  expect best_fit(record("2p 2d 2p 2d 2d 0p")).pattern == :patient(2, 0)
-  expect best_fit(record("3p 3d 1p 1p 1p")).pattern == :grudging(3, 1)
+  expect best_fit(record("2+ 2- 2+ 2- 2- 0+")).pattern == :patient(2, 0)
+  expect best_fit(record("3+ 3- 1+ 1+ 1+")).pattern == :grudging(3, 1)
 }
 
 test "one slip doesn't overturn a long record" {
-  expect best_fit(record("3d 0p 3p 1p 3d 0p 3p")).pattern == :tit_for_tat(3, 0)
+  expect best_fit(record("3- 0+ 3+ 1+ 3- 0+ 3+")).pattern == :tit_for_tat(3, 0)
 }
 
 test "a plant that keeps to a candidate habit is never misjudged on its record" (
@@ -39,7 +39,7 @@ test "a plant that keeps to a candidate habit is never misjudged on its record" 
 }
 
 test "a wider margin keeps more models in doubt" {
-  visits = record("2d 0p 2p 2d 0d 0p 2p")
+  visits = record("2- 0+ 2+ 2- 0- 0+ 2+")
   expect plausible(visits, 0).map(habit => habit.pattern) == [Habit(:tit_for_tat(2, 0)).pattern]
   expect plausible(visits, 1).has(Habit(:sulky(2, 0)))
   expect not plausible(visits, 1).has(Habit(:steady(2)))
