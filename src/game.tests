@@ -1,4 +1,5 @@
 import system { FakeStdin }
+import ./script { keystrokes }
 
 test parse_command {
   "0"              => :offer(0)
@@ -78,9 +79,9 @@ BreakingStdin is Stdin {
   forward read, open_file, stat_file
 }
 
-// Plays season 0 with an offer for each digit, and then a read fails.
-fn play_until_input_breaks(offers: Str) {
-  with Stdin = FakeStdin.new(offers.bytes.flat_map(digit => [digit, '\n'])) {
+// Plays season 0 by this script, and then a read fails.
+fn play_until_input_breaks(script: Str) {
+  with Stdin = FakeStdin.new(keystrokes(script)) {
     with Stdin = BreakingStdin {} { expect play(0) fails io.Error { reason: :denied, .. } }
   }
 }

@@ -25,22 +25,10 @@ data Forecast { reply: Reply, theory: Habit }
 // What the player was last told of a shrew's theory, which is none if it didn't have one.
 data Lesson { theory: Habit?, visits_since: Int = 0 }
 
-// A line that the player types.
-pub type Request = offer(Offer) | study(Regular?) | notes | theories
-
-pub fn Request.line(self) -> Text {
-  match self {
-    :offer(offer) => "{offer}\n"
-    :study(none) => "study\n"
-    :study(some(shrew)) => "study {shrew.title}\n"
-    :notes => "notes\n"
-    :theories => "theories\n"
-  }
-}
-
 type Spectator {
-  unread: List<Text>,      // the next line is last
-  untyped: List<Request>,  // the next request is last
+  unread: List<Text>,   // the next line is last
+  untyped: List<Text>,  // the next line is last
+  rules: List<Text>,    // as they were told at the start
   day: Int = 0,
   accounts: [Account; 3] = [Account {}; 3],
   sightings: List<Sighting> = [],
@@ -48,13 +36,15 @@ type Spectator {
   learned: Map<Regular, Lesson> = Map(),
 }
 
-// The game that printed this was given these lines, and then its input ended.
-pub fn watch(transcript: Str, typed: [Request]) {
-  lines = transcript.lines()
+// The game that printed this was given this input.
+pub fn watch(transcript: Str, input: Str) {
+  lines = transcript.lines().map(line => "{line}")
+  first_rule = lines.find_where(line => line.starts_with("- ")) else panic("no rules")
   start = lines.find_where(line => line.starts_with("Day ")) else panic("no first day")
   var spectator = Spectator {
-    unread: lines[start - 1..].map(line => "{line}").reversed(),
-    untyped: typed.reversed(),
+    unread: lines[start - 1..].reversed(),
+    untyped: input.lines().map(line => line.lower_ascii()).reversed(),
+    rules: lines[first_rule..start - 1],
   }
 
   while spectator.day < 20 and spectator.watch_day() {}
@@ -83,7 +73,7 @@ fn Spectator.record(self, shrew: Regular, plant: Int) -> List<Visit> {
   @sightings.filter(seen => seen.shrew == shrew and seen.plant == plant).map(seen => seen.visit)
 }
 
-// Returns false if the player's input ends.
+// Returns false if the player leaves.
 fn Spectator.watch_day(edit self) -> Bool {
   @day += 1
   for edit account in @accounts {
@@ -125,7 +115,7 @@ fn Spectator.watch_neighbor(edit self, shrew: Regular) {
   @enter(shrew, plant, Visit { offer, reply })
 }
 
-// Returns false if the player's input ends.
+// Returns false if the player leaves.
 fn Spectator.watch_player(edit self, shrew: Regular) -> Bool {
   record = @record(shrew, 0)
   if record.is_empty() {
@@ -169,15 +159,23 @@ fn Spectator.accepted_offer(edit self, visitor: Regular, edit shown: List<Foreca
   choices = ["only 0", "0-1", "0-2", "0-3"][min(nectar, 3)]
   loop {
     @read(["    You have {drops(nectar)}. Your offer? ({choices})"])
-    match try @untyped.pop() {
-      :offer(offer) if offer <= nectar => return offer
-      :offer(_) => @read(["    You don't have that much nectar."])
-      :study(named) => {
-        subject = named else visitor
-        if @read_study(subject) and subject == visitor { shown = @read_plans(visitor) }
+    line = try @untyped.pop()
+    match line.words().list() {
+      ["0" | "1" | "2" | "3"] => {
+        offer = Offer(line.trim()[0] - '0')
+        if offer <= nectar { return offer }
+        @read(["    You don't have that much nectar."])
       }
-      :notes => @read_notes()
-      :theories => @read_theories()
+      ["study"] => if @read_study(visitor) { shown = @read_plans(visitor) }
+      ["study", name] if Regular.from_name(name) is some(subject) => if @read_study(subject)
+          and subject == visitor {
+        shown = @read_plans(visitor)
+      }
+      ["notes"] => @read_notes()
+      ["theories"] => @read_theories()
+      ["help" | "h" | "?"] => @read(@rules)
+      ["quit" | "q"] => return none
+      else => @read(["    Type a number from 0 to 3, or help, or quit."])
     }
   }
 }
