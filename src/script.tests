@@ -42,3 +42,5 @@ pub fn ending(printed: Str) -> Text {
   (_, rest) = printed.cut_text("THE SEASON ENDS")
   rest else panic("every game has a report")
 }
+
+pub const no_winner = "The season was cut short, so there is no winner."
