@@ -1,5 +1,6 @@
 // How a season ends, and the verdict that it gets.
 import server/scenarios
+import ./runs { until_day_19, until_day_20 }
 import ./script { ending, no_winner, play, with_tool }
 
 // The player follows the script and then leaves, in each of the ways that there are.
@@ -44,14 +45,13 @@ test "a season that's cut short has no winner, if the player is ahead, level or 
 }
 
 test "leaving on day 19 gets no verdict, and leaving on day 20 gets the final one" with scenarios {
-  offers = "3333131113313313313203313333"
   won = "You grew 131 mm. You are the tallest pitcher on the ridge!"
   with_tool(() => {
-    expect_ending(0, offers, 19, [124, 100, 106], "You grew 124 mm. {no_winner}")
-    expect_ending(0, offers + "13", 20, [131, 108, 108], won)
+    expect_ending(0, until_day_19, 19, [124, 100, 106], "You grew 124 mm. {no_winner}")
+    expect_ending(0, until_day_20, 20, [131, 108, 108], won)
 
     // This answers the last prompt too.
-    expect_ending(0, offers + "130", 20, [131, 108, 108], won)
+    expect_ending(0, "{until_day_20},0", 20, [131, 108, 108], won)
   })
 }
 

@@ -1,4 +1,5 @@
 import system { FakeStdin }
+import ./runs { until_day_19, until_day_20 }
 import ./script { keystrokes }
 
 test parse_command {
@@ -87,13 +88,13 @@ fn play_until_input_breaks(script: Str) {
 }
 
 test "a read that fails on day 19 gets no report" {
-  play_until_input_breaks("3333131113313313313203313333")
+  play_until_input_breaks(until_day_19)
   expect Console.print.calls.any(call => call.args.t.starts_with("Day 19 "))
   expect Console.print.calls.last()?.args.t == "    You have 9 drops. Your offer? (0-3)"
 }
 
 test "a read that fails on day 20 is still an error, but the verdict comes first" {
-  play_until_input_breaks("333313111331331331320331333313")
+  play_until_input_breaks(until_day_20)
   expect Console.print.calls.last()?.args.t
     == "You grew 131 mm. You are the tallest pitcher on the ridge!"
 }

@@ -1,5 +1,6 @@
 // What a game tells the player from day to day.
 import server/scenarios
+import ./runs { until_day_8 }
 import ./script { ending, play, with_tool }
 
 test "the rules are told at the start and on request, with the game's real numbers" with scenarios {
@@ -64,7 +65,7 @@ test "an offer that the plant can't afford is refused, and costs nothing" with s
 
 test "the notes have every visit so far, shrew by shrew" with scenarios {
   with_tool(() => {
-    expect play(7, "333311133333203,notes").contains("""
+    expect play(7, "{until_day_8},3,notes").contains("""
       * Burr is back. Record: 3- 1+ 3+ 3+
           You have 7 drops. Your offer? (0-3)
           Pip    You    3- 1-

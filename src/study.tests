@@ -1,5 +1,6 @@
 // Games in which the player studies a shrew.
 import server/scenarios
+import ./runs { until_day_8, until_moss_tests, until_tansy_tests }
 import ./script { no_winner, play, with_tool }
 
 test "a study of a stranger has a theory for every offer, and its test is owned up to"
@@ -26,7 +27,7 @@ test "a study of a stranger has a theory for every offer, and its test is owned 
 test "there's a row for each offer that the plant can afford, and a refusal doesn't hide a test"
     with scenarios {
   with_tool(() => {
-    printed = play(7, "333311133333,study,32,study,0,study tansy,3")
+    printed = play(7, "{until_moss_tests},study,32,study,0,study tansy,3")
     expect printed.contains("""
       * Moss is back. Record: 3+ 3+ 3+
           You have 2 drops. Your offer? (0-2)
@@ -49,7 +50,7 @@ test "there's a row for each offer that the plant can afford, and a refusal does
 
 test "a shrew expects what its theory says, even of an empty pitcher" with scenarios {
   with_tool(() => {
-    printed = play(7, "3333111333332,study,0,study,3,notes")
+    printed = play(7, "{until_tansy_tests},study,0,study,3,notes")
     expect printed.contains("""
       * Tansy is back. Record: 3- 1+ 3+
           You have 0 drops. Your offer? (only 0)
@@ -68,7 +69,8 @@ test "a shrew expects what its theory says, even of an empty pitcher" with scena
 
 test "on the last day a study shows a dash for every offer" with scenarios {
   with_tool(() => {
-    printed = play(7, "3333111333332033310320133133313313333,study,131")
+    // These offers lead to Tansy's visit on day 20.
+    printed = play(7, "{until_day_8},33310320133133313313333,study,131")
     expect printed.contains("""
           Tansy thinks you are FIRM BUT FAIR, and expects 1 drop.
             Theory     3, but 1 after each dash (1 wrong)
@@ -108,21 +110,20 @@ test "a player who studies all season sees each theory before it's taken up" wit
 }
 
 test "a test is only owned up to if the plans were seen at that visit" with scenarios {
-  // At the last two of these prompts Moss and then Tansy come, on one day, and each is testing.
-  earlier = "333311133333"
+  // Moss and then Tansy come on one day, and each is testing.
   with_tool(() => {
-    expect play(7, "{earlier},study moss,20").contains("Moss was testing you.")
-    expect play(7, "{earlier},2,study tansy,0").contains("Tansy was testing you.")
-    expect not play(7, "{earlier},notes,20").contains("was testing")
-    expect not play(7, "{earlier},study tansy,20").contains("was testing")
-    expect not play(7, "{earlier},study pip,study,2,study,0").contains("was testing")
+    expect play(7, "{until_moss_tests},study moss,20").contains("Moss was testing you.")
+    expect play(7, "{until_moss_tests},2,study tansy,0").contains("Tansy was testing you.")
+    expect not play(7, "{until_moss_tests},notes,20").contains("was testing")
+    expect not play(7, "{until_moss_tests},study tansy,20").contains("was testing")
+    expect not play(7, "{until_moss_tests},study pip,study,2,study,0").contains("was testing")
   })
 }
 
 test "a shrew that's elsewhere can be studied, and then no other until the next day"
     with scenarios {
   with_tool(() => {
-    printed = play(7, "33331113333320,study tansy,study,3,study pip")
+    printed = play(7, "{until_day_8},study tansy,study,3,study pip")
     expect printed.contains("""
       * Moss is back. Record: 3+ 3+ 3+ 2+
           You have 5 drops. Your offer? (0-3)

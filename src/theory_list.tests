@@ -1,5 +1,6 @@
 // Games in which the player asks for the list of theories.
 import server/scenarios
+import ./runs { until_moss_tests, until_tansy_tests, until_three_visitors }
 import ./script { no_winner, play, with_tool }
 import ./spectator { Regular }
 
@@ -68,6 +69,7 @@ test "a later study replaces an earlier one in the list" with scenarios {
 }
 
 test "on the last day the list has all four shrews, if each has been studied" with scenarios {
+  // The first offers lead to day 17, and then one shrew is studied each day.
   script = "323310111330133013103003232,"
     + "study pip,3,study moss,1,study tansy,1,study burr,theories,3330"
   with_tool(() => {
@@ -85,7 +87,7 @@ test "on the last day the list has all four shrews, if each has been studied" wi
 test "the list shows no plans, so a test isn't owned up to" with scenarios {
   with_tool(() => {
     // Tansy is testing when it gets the 0.
-    printed = play(7, "3333111333332,theories,0,study tansy,theories")
+    printed = play(7, "{until_tansy_tests},theories,0,study tansy,theories")
     expect not printed.contains("was testing")
     expect listed(printed, :tansy) == ["not studied", "a metronome: 3 and 0 by turns, paid or not"]
   })
@@ -94,7 +96,7 @@ test "the list shows no plans, so a test isn't owned up to" with scenarios {
 test "the list is up to date on the day's shrew, and keeps what it has shown" with scenarios {
   with_tool(() => {
     // Tansy is studied at the first of day 5's three prompts, and comes at the second.
-    printed = play(7, "33331,study tansy,1,theories,1,theories,3,theories")
+    printed = play(7, "{until_three_visitors},study tansy,1,theories,1,theories,3,theories")
     expect listed(printed, :tansy) == [pushover, firm, firm]
   })
 }
@@ -128,6 +130,7 @@ test "a stranger that has since drunk isn't listed as having no theory yet" with
 test "a theory from before a shrew's last visit has a note, until it's studied again"
     with scenarios {
   with_tool(() => {
+    // Moss is studied on day 2, and changes its mind when it gets the 0 on day 5.
     printed = play(7, "3,study moss,3333330,theories,study moss,theories")
     expect printed.contains("""
           Burr   not studied
@@ -147,7 +150,7 @@ test "a theory from before a shrew's last visit has a note, until it's studied a
 test "a note counts each offer that's poured, and no refusal or visit to a neighbor"
     with scenarios {
   script =
-    "3,study moss,333111,theories,3,study tansy,33,study moss,theories,333,theories," + "2,theories"
+    "3,study moss,333111,theories,3,study tansy,33,study moss,theories,333,theories,2,theories"
   with_tool(() => {
     // Moss is waiting at the first three lists, and the last 3 is refused.
     printed = play(7, script)
@@ -163,7 +166,7 @@ test "a note counts each offer that's poured, and no refusal or visit to a neigh
 
 test "a refused offer doesn't age the list, or free the day's study" with scenarios {
   with_tool(() => {
-    printed = play(7, "333311133333,study,3,theories,study tansy,2,theories,0,theories")
+    printed = play(7, "{until_moss_tests},study,3,theories,study tansy,2,theories,0,theories")
     expect printed.contains("    You don't have that much nectar.")
     expect printed.contains("    You have already studied Moss today.")
     expect listed(printed, :moss) == [pushover, pushover, pushover]
@@ -177,12 +180,15 @@ test "a visit gets no note if its theory was shown in the plans, or in that day'
     expect listed(play(7, "3333,study,1,theories"), :pip) == [firm]
 
     // Tansy is studied on day 5 before it comes, and the last list in each game is on day 6.
-    expect listed(play(7, "33331,study tansy,11,theories,3,theories"), :tansy) == [firm, firm]
-    expect listed(play(7, "33331,study tansy,113,theories"), :tansy) == ["{pushover} {last_visit}"]
+    expect listed(play(7, "{until_three_visitors},study tansy,11,theories,3,theories"), :tansy)
+      == [firm, firm]
+    expect listed(play(7, "{until_three_visitors},study tansy,113,theories"), :tansy)
+      == ["{pushover} {last_visit}"]
   })
 }
 
 test "the list has eight lines when every theory is old" with scenarios {
+  // Each shrew is studied on one of the first four days, and the list is from the last prompt.
   script = "study burr,3,study moss,33,study pip,3,study tansy,"
     + "11133333203331032013313331331333313,theories,1"
   with_tool(() => {
