@@ -8,6 +8,7 @@ import ./season { Season, Trip, has_visited_today, is_day_done, player, shrew_co
 import ./seen { AlreadyStudied, Seen, is_between_visits }
 import ./shrew { Character, Shrew }
 import ./study
+import ./theory_list
 
 // A study with no name is of the visitor.
 type Command = offer(Offer) | study(Character?) | notes | theories | help | quit
@@ -37,7 +38,8 @@ pub fn play(seed: u64) uses Console, Stdin, files.read {
   claim Seen.new.calls.size <= 1
   claim never uses study.beliefs except [Seen.study]
   claim never uses study.plans except [Seen.study]
-  claim never uses study.theories except [Seen.list]
+  claim never uses theory_list.lines except [Seen.list]
+  claim never uses theory_list.entry except [theory_list.lines]
   claim never uses Seen.study except [host]
   claim never uses Seen.list except [host]
   claim never uses Seen.end_visit except [host]

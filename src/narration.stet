@@ -73,10 +73,10 @@ pub fn shorthand(visit: Visit) -> Text {
 
 // Every visit so far, in a line for each shrew at each plant.
 pub fn notes(season: Season) -> List<Text> {
-  season.shrews.flat_map(shrew => List.filled_by(plant_count, plant => note(shrew, plant)))
+  season.shrews.flat_map(shrew => List.filled_by(plant_count, plant => record_line(shrew, plant)))
 }
 
-fn note(shrew: Shrew, plant: PlantId) -> Text {
+fn record_line(shrew: Shrew, plant: PlantId) -> Text {
   name = if plant == player { shrew.character.title } else { "" }
   record = shrew.record(plant)
   visits = if record.is_empty() { "none" } else { record.map(visit => shorthand(visit)).join(" ") }

@@ -3,7 +3,8 @@
 import ./plant { season_days }
 import ./season { Season, Trip, player, shrew_count }
 import ./shrew { Character }
-import ./study { Glimpses, is_continued }
+import ./study
+import ./theory_list { Glimpses, entry_is_honest, is_from_past_of, is_honest }
 
 // The player has already studied this other shrew today.
 pub data AlreadyStudied { character: Character }
@@ -31,7 +32,7 @@ pub unique type Seen {
   claim every pub method {
     @glimpses == old @glimpses
       or study.beliefs called
-      or study.theories called
+      or theory_list.lines called
       or old @has_seen_plans
   }
 
@@ -74,15 +75,15 @@ spec fn has_only_todays_news(seen: Seen, earlier: Glimpses, season: Season) -> B
 }
 
 // Each glimpse is of its shrew as it is now, or as it was some visits ago.
-spec fn is_from_the_past(seen: Seen, season: Season) -> Bool {
+spec fn are_glimpses_true(seen: Seen, season: Season) -> Bool {
   every id in 0..shrew_count {
-    if seen.glimpses[id] is some(glimpse) { is_continued(glimpse, season.shrews[id]) }
+    if seen.glimpses[id] is some(glimpse) { is_from_past_of(glimpse, season.shrews[id]) }
   }
 }
 
 // What each visit expects to find, and leaves for the next.
 pub spec fn is_between_visits(seen: Seen, season: Season) -> Bool {
-  is_from_the_past(seen, season) and not seen.has_seen_plans
+  are_glimpses_true(seen, season) and not seen.has_seen_plans
 }
 
 // Returns the lines of a study, which has the plans if it's of the shrew that's on this trip.
@@ -118,31 +119,29 @@ pub fn Seen.study(edit self, season: Season, trip: Trip, subject: Character) -> 
 
 // Returns the lines of the list of theories.
 pub fn Seen.list(edit self, season: Season) -> List<Text> {
-  proved require is_from_the_past(self, season)
+  proved require are_glimpses_true(self, season)
 
   claim @subjects == old @subjects and @has_seen_plans == old @has_seen_plans
   claim has_only_todays_news(self, old @glimpses, season)
 
   // It's of those glimpses, and counts each visit whose offer was poured, but not one that waits.
-  claim study.theories called
-  claim every study.theories(listed, visit_counts) returned lines {
+  claim theory_list.lines called
+  claim every theory_list.lines(listed, visit_counts) returned lines {
     result == lines
       and listed == @glimpses
       and every id, shrew in season.shrews { visit_counts[id] == shrew.record(player).size }
   }
 
   // Whatever was glimpsed, no old theory is passed off as one that its shrew holds now.
-  claim result.size == shrew_count
-  claim every id, shrew in season.shrews { study.is_honest(result[id], shrew) }
+  claim every id, shrew in season.shrews {
+    is_honest(theory_list.entry(shrew.character, @glimpses[id], shrew.record(player).size), shrew)
+  } by {
+    entry_is_honest(@glimpses[id], shrew)
+  }
 
   @look_again(season)
   visit_counts = season.shrews.map(shrew => Size(shrew.record(player).size))
-  entries = study.theories(@glimpses, visit_counts)
-  prove every id, shrew in season.shrews { study.is_honest(entries[id], shrew) } by {
-    study.entry_is_honest(@glimpses, visit_counts, shrew)
-  }
-
-  entries
+  theory_list.lines(@glimpses, visit_counts)
 }
 
 // The offer has been poured. If the plans were seen, they showed the theory that it has led to.

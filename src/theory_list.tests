@@ -8,7 +8,7 @@ const pushover = "a pushover: always 3, paid or not"
 const firm = "firm but fair: 3, but 1 after each dash"
 const last_visit = "(before its last visit to you)"
 
-// What each list of theories in a game says of one shrew, with any note on the same line.
+// What each list of theories in a game says of one shrew, with any age line on the same line.
 fn listed(printed: Str, shrew: Regular) -> List<Text> {
   lines = printed.replace("\n           (", " (").lines().map(line => "{line}")
   var entries = List<Text>()
@@ -127,7 +127,7 @@ test "a stranger that has since drunk isn't listed as having no theory yet" with
   })
 }
 
-test "a theory from before a shrew's last visit has a note, until it's studied again"
+test "a theory from before a shrew's last visit has an age line, until it's studied again"
     with scenarios {
   with_tool(() => {
     // Moss is studied on day 2, and changes its mind when it gets the 0 on day 5.
@@ -147,7 +147,7 @@ test "a theory from before a shrew's last visit has a note, until it's studied a
   })
 }
 
-test "a note counts each offer that's poured, and no refusal or visit to a neighbor"
+test "an age line counts each offer that's poured, and no refusal or visit to a neighbor"
     with scenarios {
   script =
     "3,study moss,333111,theories,3,study tansy,33,study moss,theories,333,theories,2,theories"
@@ -174,7 +174,7 @@ test "a refused offer doesn't age the list, or free the day's study" with scenar
   })
 }
 
-test "a visit gets no note if its theory was shown in the plans, or in that day's list"
+test "a visit gets no age line if its theory was shown in the plans, or in that day's list"
     with scenarios {
   with_tool(() => {
     expect listed(play(7, "3333,study,1,theories"), :pip) == [firm]

@@ -26,7 +26,7 @@ awk '{ print "theories"; print }' offers | "$PROGRAM" --seed $seed > listed
 grep -q '^    Moss   not studied$' listed
 test "$(grep -v 'not studied$' listed | uniq)" = "$(uniq first)"
 
-# After one study on day 1, each later list gives the same old theory, and its note keeps count.
+# After one study on day 1, each later list gives the same old theory, and its age keeps count.
 { echo study pip; awk '{ print "theories"; print }' offers; } | "$PROGRAM" --seed 7 > aged
 visits=$(awk '/^    Pip (laps|licks)/ { n++ } /^    Pip    / { listed = n } END { print listed }' aged)
 test "$(grep -A 1 '^    Pip    ' aged | tail -n 2)" = "    Pip    had no theory of you
