@@ -3,16 +3,11 @@ import ./habit { Offer, Visit, max_offer }
 import ./plant { Plant, capacity, drops_per_day, mm_per_dropping, season_days }
 import ./season { Season, player }
 import ./shrew { Character, Entry, PlantId, Shrew, plant_count }
+import ./wording { drops, name_column, plant_name, shorthand }
 
 pub const lonely_day = "  Nobody comes to your pitcher today."
 pub const cannot_afford = "    You don't have that much nectar."
 pub const not_understood = "    Type a number from 0 to {max_offer}, or help, or quit."
-
-pub table plant_name(plant: PlantId) -> Str {
-  0    => "You"
-  1    => "Rajah"
-  else => "Lowii"
-}
 
 data Manner { sketch: Str, paying: Str, dashing: Str }
 
@@ -22,8 +17,6 @@ table manner(character: Character) -> Manner {
   :burr  => Manner { sketch: "terrified of eagles", paying: "dares to sit", dashing: "flees" }
   :moss  => Manner { sketch: "old and trusting", paying: "settles down", dashing: "ambles off" }
 }
-
-pub fn drops(count: Int) -> Text { count.with_noun("drop", "drops") }
 
 pub fn opening(seed: u64) -> Text {
   """
@@ -67,10 +60,6 @@ pub fn elsewhere(shrew: Shrew, entry: Entry) -> Text {
   "  {shrew.character.title} gets {drops(entry.visit.offer)} from {plant_name(entry.plant)}, and {reply}."
 }
 
-pub fn shorthand(visit: Visit) -> Text {
-  "{visit.offer}{match visit.reply { :pay => "+"; :dash => "-" }}"
-}
-
 // Every visit so far, in a line for each shrew at each plant.
 pub fn notes(season: Season) -> List<Text> {
   season.shrews.flat_map(shrew => List.filled_by(plant_count, plant => record_line(shrew, plant)))
@@ -79,8 +68,8 @@ pub fn notes(season: Season) -> List<Text> {
 fn record_line(shrew: Shrew, plant: PlantId) -> Text {
   name = if plant == player { shrew.character.title } else { "" }
   record = shrew.record(plant)
-  visits = if record.is_empty() { "none" } else { record.map(visit => shorthand(visit)).join(" ") }
-  "    {name.pad_end(7)}{plant_name(plant).pad_end(7)}{visits}"
+  visits = if record.is_empty() { "none" } else { shorthand(record) }
+  "    {name_column(name)}{name_column(plant_name(plant))}{visits}"
 }
 
 pub fn arrival(shrew: Shrew) -> Text {
@@ -90,7 +79,7 @@ pub fn arrival(shrew: Shrew) -> Text {
     return "* {name}, {manner(shrew.character).sketch}, finds your pitcher."
   }
 
-  "* {name} is back. Record: {record.map(visit => shorthand(visit)).join(" ")}"
+  "* {name} is back. Record: {shorthand(record)}"
 }
 
 pub fn prompt(plant: Plant) -> Text {

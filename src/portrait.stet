@@ -41,6 +41,9 @@ pub fn description(pattern: Pattern) -> Text {
   }
 }
 
+// The nickname and then the sentence, as in "a miser: always 0, paid or not".
+pub fn caption(pattern: Pattern) -> Text { "{label(pattern)}: {description(pattern)}" }
+
 // A line for each state. The first is where a stranger starts.
 pub fn diagram(habit: Habit) -> List<Text> {
   List.filled_by(habit.states.size, at => {

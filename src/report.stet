@@ -1,13 +1,12 @@
 // What the player is told at the season's end.
 import unicode
 import ./habit { Habit }
-import ./narration { plant_name, shorthand }
-import ./portrait { description, diagram, label }
-import ./season { Season, player }
+import ./portrait { caption, description, diagram, label }
+import ./season { Season, neighbors, player }
 import ./shrew { PlantId, Shrew, plant_count }
 import ./theory { mispredictions }
+import ./wording { neighbors_line, plant_name, shorthand }
 
-const neighbors: [PlantId; 2] = [1, 2]
 const scheme_length = 6
 
 // The verdict that the player is due for these heights.
@@ -67,7 +66,7 @@ pub fn lines(season: Season) -> List<Text> {
 }
 
 fn summary(plant: PlantId, habit: Habit) -> Text {
-  "{plant_name(plant)} is {label(habit.pattern)}: {description(habit.pattern)}."
+  "{plant_name(plant)} is {caption(habit.pattern)}."
 }
 
 fn opinion(shrew: Shrew) -> List<Text> {
@@ -85,7 +84,7 @@ fn opinion(shrew: Shrew) -> List<Text> {
     every at, row in diagram(best) { result[2 + at] == "               {row}" }
   }
 
-  claim if has_met { result.last() == comparison(shrew) }
+  claim if has_met { result.last() == "  {neighbors_line(shrew)}" }
 
   name = shrew.character.title
   if shrew.record(player).is_empty() { return ["{name} never drank from you, and has no theory."] }
@@ -98,8 +97,8 @@ fn opinion(shrew: Shrew) -> List<Text> {
   for line in diagram(adopted) { lines.push("               {line}") }
 
   lines.append(evidence(shrew, adopted))
-  scheme = shrew.scheme(player, scheme_length).map(visit => shorthand(visit)).join(" ")
-  lines + [tests(shrew), "  Scheme     {scheme}  (if it had only you)", comparison(shrew)]
+  scheme = shorthand(shrew.scheme(player, scheme_length))
+  lines + [tests(shrew), "  Scheme     {scheme}  (if it had only you)", "  {neighbors_line(shrew)}"]
 }
 
 // The record, above what the theory says that each offer should have been.
@@ -111,7 +110,7 @@ fn evidence(shrew: Shrew, adopted: Habit) -> List<Text> {
   })
 
   [
-    "  Record     {record.map(visit => shorthand(visit)).join(" ")}",
+    "  Record     {shorthand(record)}",
     "  Predicted  {predictions.join(" ")}  ({mispredictions(adopted, record)} wrong)",
   ]
 }
@@ -131,20 +130,6 @@ fn tests(shrew: Shrew) -> Text {
   }
 
   "  Tests      {if parts.is_empty() { "none" } else { parts.join(", ") }}"
-}
-
-pub fn comparison(shrew: Shrew) -> Text {
-  claim result
-    == "  Neighbors  Rajah is {impression(shrew, 1)}, and Lowii is {impression(shrew, 2)}"
-
-  views = neighbors.map(id => "{plant_name(id)} is {impression(shrew, id)}")
-  "  Neighbors  {views.join(", and ")}"
-}
-
-fn impression(shrew: Shrew, plant: PlantId) -> Str {
-  claim if not shrew.record(plant).is_empty() { result == label(shrew.theory(plant).pattern) }
-
-  if shrew.record(plant).is_empty() { "a stranger" } else { label(shrew.theory(plant).pattern) }
 }
 
 fn growth_table(season: Season) -> Text {

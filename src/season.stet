@@ -8,6 +8,7 @@ import ./shrew {
 }
 
 pub const player: PlantId = 0
+pub const neighbors: [PlantId; 2] = [1, 2]
 
 pub const shrew_count = 4
 pub type ShrewId = Int where 0 <= it < shrew_count

@@ -1,11 +1,10 @@
 // The lines of a study: what a shrew believes, and what the visitor would make of each offer.
 import ./habit { Offer, offer_after }
-import ./narration { drops }
 import ./portrait { description, label }
-import ./report { comparison }
 import ./season { Season, Trip, player }
 import ./shrew { Shrew }
 import ./theory { mispredictions, wrong_offers }
+import ./wording { drops, neighbors_line }
 
 // What the shrew believes now, in the report's words.
 pub fn beliefs(shrew: Shrew) -> List<Text> {
@@ -14,18 +13,18 @@ pub fn beliefs(shrew: Shrew) -> List<Text> {
   spec best = shrew.theory(player)
   spec words = label(best.pattern).upper_ascii()
   claim if visits.is_empty() {
-    result == ["    {title} has no theory of you yet.", "    {comparison(shrew)}"]
+    result == ["    {title} has no theory of you yet.", "      {neighbors_line(shrew)}"]
   } else {
     result == [
       "    {title} thinks you are {words}, and expects {drops(offer_after(best, visits))}.",
       "      Theory     {description(best.pattern)} ({wrong_offers(best, visits)} wrong)",
-      "    {comparison(shrew)}",
+      "      {neighbors_line(shrew)}",
     ]
   }
 
   name = shrew.character.title
   record = shrew.record(player)
-  neighbors = "    {comparison(shrew)}"
+  neighbors = "      {neighbors_line(shrew)}"
   if record.is_empty() { return ["    {name} has no theory of you yet.", neighbors] }
 
   adopted = shrew.theory(player)

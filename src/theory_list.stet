@@ -1,10 +1,11 @@
 // The list that `theories` prints. It has an entry for each shrew: a line for the theory that the
 // player last saw, and an age line below it if the shrew has visited the player since.
 import ./habit { Visit }
-import ./portrait { description, label }
+import ./portrait { caption, description, label }
 import ./season { player, shrew_count }
 import ./shrew { Character, Shrew }
 import ./theory { best_fit, theory_of }
+import ./wording { name_column }
 
 // Each shrew as it was when the player last saw into its mind, or none if it was never studied.
 pub type Glimpses = [Shrew?; shrew_count]
@@ -31,12 +32,17 @@ pub fn entry(character: Character, glimpse: Shrew?, visit_count: Size) -> List<T
       result == due_entry(character, seen.record(player), visit_count - seen.record(player).size)
   }
 
-  name = character.title.pad_end(7)
-  shrew = glimpse else return ["    {name}not studied"]
+  shrew = glimpse else return [theory_line(character, "not studied")]
   record = shrew.record(player)
   visits_since = visit_count - record.size
-  theory_line = "    {name}{theory_in_words(record, visits_since)}"
-  if visits_since == 0 { [theory_line] } else { [theory_line, age_line(visits_since)] }
+  first = theory_line(character, theory_in_words(record, visits_since))
+  if visits_since == 0 { [first] } else { [first, age_line(visits_since)] }
+}
+
+fn theory_line(character: Character, words: Str) -> Text {
+  claim result == "{heading(character)}{words}"
+
+  line(character.title, words)
 }
 
 fn theory_in_words(record: [Visit], visits_since: Int) -> Text {
@@ -46,14 +52,17 @@ fn theory_in_words(record: [Visit], visits_since: Int) -> Text {
     return if visits_since == 0 { "no theory of you yet" } else { "had no theory of you" }
   }
 
-  pattern = best_fit(record).pattern
-  "{label(pattern)}: {description(pattern)}"
+  caption(best_fit(record).pattern)
 }
 
 fn age_line(visits_since: Int) -> Text {
+  claim result == due_age_line(visits_since)
+
   visits = if visits_since == 1 { "visit" } else { "{visits_since} visits" }
-  "           (before its last {visits} to you)"
+  line("", "(before its last {visits} to you)")
 }
+
+fn line(name: Str, words: Str) -> Text { "    {name_column(name)}{words}" }
 
 // The rest is for claims. It spells an entry out again, so that one slip can't change both.
 
@@ -75,13 +84,15 @@ spec fn due_words(visits: [Visit], since: Int) -> Text {
   "{label(pattern)}: {description(pattern)}"
 }
 
+spec fn due_age_line(since: Int) -> Text {
+  if since == 1 { return "           (before its last visit to you)" }
+
+  "           (before its last {since} visits to you)"
+}
+
 spec fn due_entry(character: Character, visits: [Visit], since: Int) -> [Text] {
-  theory_line = "{heading(character)}{due_words(visits, since)}"
-  match since {
-    0 => [theory_line]
-    1 => [theory_line, "           (before its last visit to you)"]
-    else => [theory_line, "           (before its last {since} visits to you)"]
-  }
+  first = "{heading(character)}{due_words(visits, since)}"
+  if since == 0 { [first] } else { [first, due_age_line(since)] }
 }
 
 // The shrew's entry gives no theory, or the one that it holds now, or else an older one with an age
