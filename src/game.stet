@@ -61,8 +61,7 @@ pub fn play(seed: u64) uses Console, Stdin, files.read {
   var season = Season(seed), seen = Seen(), input = io.stdin()
   Console.print(narration.opening(seed))
   play_days(edit season, edit seen, edit input) catch e {
-    // A season that has reached its last day is owed its verdict, even if the input then breaks.
-    if season.is_over() { print_report(season) }
+    if season.is_last_day() { print_report(season) }
     fail e
   }
 
@@ -75,7 +74,7 @@ fn print_lines(lines: [Text]) {
   for line in lines { Console.print(line) }
 }
 
-// Returns when the season is over, or the player leaves.
+// Returns when the last day has been played, or the player leaves.
 fn play_days(edit season: Season, edit seen: Seen, edit input: io.Reader) {
   proved require is_day_done(season)
   proved require is_between_visits(seen, season)
@@ -89,7 +88,7 @@ fn play_days(edit season: Season, edit seen: Seen, edit input: io.Reader) {
   // Unless the player leaves, every day is played, and every shrew has its visit on each.
   claim if succeeds and not has_player_left() { season.day == 20 and is_day_done(season) }
 
-  while not season.is_over() {
+  while not season.is_last_day() {
     // A day begins only when every shrew has had its visit on the one before.
     invariant is_day_done(season)
     invariant is_as_last_left(seen)

@@ -104,7 +104,7 @@ pub fn departure(shrew: Shrew, visit: Visit) -> Text {
 
 pub fn was_testing(shrew: Shrew) -> Text { "    {shrew.character.title} was testing you." }
 
-// A shrew can't hide it when its theory is wrong, which is the player's one clue to that theory.
+// A shrew can't hide it when its theory is wrong, so the player gets this clue without a study.
 fn surprise(shrew: Shrew, offer: Offer) -> Str {
   record = shrew.record(player)
   expected = shrew.theory(player).next_offer(record)

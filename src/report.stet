@@ -149,10 +149,9 @@ fn growth_table(season: Season) -> Text {
   unicode.format_table(rows, [:left, :right, :right, :right, :right, :right])
 }
 
-// The heights are final from the last day's dawn, so the player needn't see that day out.
 fn last_line(season: Season) -> Text {
   growths = season.plants.map(plant => plant.growth())
-  if season.is_over() { return verdict(growths) }
+  if season.is_last_day() { return verdict(growths) }
 
   "You grew {growths[player]} mm. The season was cut short, so there is no winner."
 }

@@ -87,7 +87,7 @@ pub fn Season.new(seed: u64) -> Season {
   }
 }
 
-pub fn Season.is_over(self) -> Bool { @day == season_days }
+pub fn Season.is_last_day(self) -> Bool { @day == season_days }
 
 pub spec fn has_visited_today(season: Season, shrew: ShrewId) -> Bool {
   season.shrews[shrew].diary.size == season.day
@@ -99,7 +99,7 @@ pub spec fn is_day_done(season: Season) -> Bool {
 
 // Starts the next day, and returns its trips in the order that they happen.
 pub fn Season.dawn(edit self) -> List<Trip> {
-  require not @is_over()
+  require not @is_last_day()
   proved require is_day_done(self)
   claim every shrew in 0..shrew_count { result.count(trip => trip.shrew == shrew) == 1 }
   claim every trip in result {

@@ -4,7 +4,7 @@ import ./plant { NotEnoughNectar }
 // Plays a whole season. The player's offers are cut down to what it has.
 fn play(seed: u64, strategy: fn(Season, Trip) -> Offer) -> Season {
   var season = Season(seed)
-  while not season.is_over() {
+  while not season.is_last_day() {
     for trip in season.dawn() {
       offer = if trip.plant == player {
         min(strategy(season, trip), season.plants[player].largest_offer())
