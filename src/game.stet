@@ -5,7 +5,7 @@ import ./narration
 import ./plant { NotEnoughNectar }
 import ./report
 import ./season { Season, Trip, has_visited_today, is_day_done, player, shrew_count }
-import ./seen { AlreadyStudied, Seen, is_between_visits }
+import ./seen { Seen, is_between_visits }
 import ./shrew { Character, Shrew }
 import ./study
 import ./theory_list
@@ -206,11 +206,7 @@ fn host(edit season: Season, trip: Trip, edit seen: Seen, edit input: io.Reader)
     line = input.read_line() else return :left
     match parse_command(line) {
       none => Console.print(narration.not_understood)
-      some(:study(named)) => {
-        print_lines(seen.study(season, trip, named else visitor.character)) catch e {
-          Console.print(narration.already_studied(e.character))
-        }
-      }
+      some(:study(named)) => show_study(season, trip, named else visitor.character, edit seen)
       some(:notes) => print_lines(narration.notes(season))
       some(:theories) => print_lines(seen.list(season))
       some(:help) => Console.print(narration.rules())
@@ -224,6 +220,17 @@ fn host(edit season: Season, trip: Trip, edit seen: Seen, edit input: io.Reader)
         return :served
       }
     }
+  }
+}
+
+fn show_study(season: Season, trip: Trip, subject: Character, edit seen: Seen) {
+  // A study is refused just if another shrew is the day's.
+  spec earlier = old seen.subjects[season.day]
+  claim (Seen.study called) == (earlier is none or earlier == subject)
+
+  match seen.other_subject_today(season, subject) {
+    some(other) => Console.print(narration.already_studied(other))
+    none => print_lines(seen.study(season, trip, subject))
   }
 }
 

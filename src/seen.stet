@@ -6,9 +6,6 @@ import ./shrew { Character }
 import ./study
 import ./theory_list { Glimpses, entry_is_honest, is_from_past_of, is_honest }
 
-// The player has already studied this other shrew today.
-pub data AlreadyStudied { character: Character }
-
 // It's unique so that nobody can look through a copy, and leave no trace in the original.
 pub unique type Seen {
   pub readonly subjects: [Character?; season_days + 1],  // the shrew that was studied, by day
@@ -44,11 +41,14 @@ pub fn Seen.new() -> Seen {
   Seen { subjects: [none; season_days + 1], glimpses: [none; shrew_count], has_seen_plans: false }
 }
 
-// One mind a day. This is the only code that picks the day's shrew, or takes a glimpse.
+// The rule of one mind a day: the shrew that stands in the way of studying this one, if any does.
+pub fn Seen.other_subject_today(self, season: Season, subject: Character) -> Character? {
+  if @subjects[season.day] == subject { none } else { @subjects[season.day] }
+}
+
+// This is the only code that picks the day's shrew, or takes a glimpse.
 fn Seen.look_into(edit self, season: Season, subject: Character) {
-  if @subjects[season.day] is some(earlier) and earlier != subject {
-    fail AlreadyStudied { character: earlier }
-  }
+  proved require @other_subject_today(season, subject) is none
 
   @subjects[season.day] = subject
   @glimpses[Int(subject)] = season.shrews[Int(subject)]
@@ -58,9 +58,7 @@ fn Seen.look_again(edit self, season: Season) {
   claim @subjects == old @subjects and @has_seen_plans == old @has_seen_plans
   claim has_only_todays_news(self, old @glimpses, season)
 
-  if @subjects[season.day] is some(subject) {
-    @look_into(season, subject) catch _ { never }
-  }
+  if @subjects[season.day] is some(subject) { @look_into(season, subject) }
 }
 
 // The day's shrew, if there is one, is glimpsed as it is now, and nothing is new of any other.
@@ -88,23 +86,19 @@ pub spec fn is_between_visits(seen: Seen, season: Season) -> Bool {
 
 // Returns the lines of a study, which has the plans if it's of the shrew that's on this trip.
 pub fn Seen.study(edit self, season: Season, trip: Trip, subject: Character) -> List<Text> {
-  // A study is refused just if another shrew is the day's, and then nothing is shown or changed.
-  spec earlier = old @subjects[season.day]
-  claim fails == (earlier is not none and earlier != subject)
-  claim (study.beliefs called) == succeeds
-  claim if fails { @subjects == old @subjects and @glimpses == old @glimpses }
-  claim if succeeds {
-    @subjects[..] == (old @subjects).with_item_at(season.day, subject)
-      and has_only_todays_news(self, old @glimpses, season)
-  }
+  proved require @other_subject_today(season, subject) is none
+
+  claim @subjects[..] == (old @subjects).with_item_at(season.day, subject)
+  claim has_only_todays_news(self, old @glimpses, season)
 
   // It's of the shrew that was asked for, as it is now, and only the visitor has plans to show.
+  claim study.beliefs called
   claim before study.beliefs(shrew) { shrew == season.shrews[Int(subject)] }
   claim before study.plans(current, shown_trip) {
     identical(current, season) and shown_trip == trip
   }
 
-  claim (study.plans called) == (succeeds and Int(subject) == trip.shrew)
+  claim (study.plans called) == (Int(subject) == trip.shrew)
   claim @has_seen_plans == (old @has_seen_plans or study.plans called)
 
   @look_into(season, subject)
