@@ -72,3 +72,14 @@ test "a typo or a call for help costs nothing" with scenarios {
 test "any bytes at all are survived" (input: List<u8>) with scenarios {
   with_tool(() => { expect transcript(7, input).contains("You grew") })
 }
+
+const readme: Str = embed "../README.md"
+
+test "the example in README.md runs as shown" with scenarios {
+  with_tool(() => {
+    expect readme.contains(`    printf '%s\n' study 3 theories quit | tmp/main --seed 7`)
+    printed = play(7, "study,3,theories,quit")
+    indented = printed.lines().map(line => if line.is_empty() { "" } else { "    {line}" })
+    expect readme.contains("It prints this:\n\n{indented.join("\n")}\n\n## ")
+  })
+}
