@@ -1,4 +1,4 @@
-// Reads a game as a careful player would, keeping its own books by the rules in NOTES.md, and
+// Reads a game as a careful player would, keeping its own books by the written rules, and
 // expects each line to agree with those before it. It never sees the game's Season.
 import ./habit { Habit, Offer, Reply, Visit, candidates }
 import ./helpers { offer_in_words, replies_in }
