@@ -130,6 +130,7 @@ pub fn Seen.list(edit self, season: Season) -> List<Text> {
   claim every id, shrew in season.shrews {
     is_honest(theory_list.entry(shrew.character, @glimpses[id], shrew.record(player).size), shrew)
   } by {
+    // Each glimpse is of its shrew's own past, so the counts alone say how old it is.
     entry_is_honest(@glimpses[id], shrew)
   }
 

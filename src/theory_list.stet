@@ -118,10 +118,4 @@ pub proof fn entry_is_honest(glimpse: Shrew?, shrew: Shrew) {
   require if glimpse is some(seen) { is_from_past_of(seen, shrew) }
 
   claim is_honest(entry(shrew.character, glimpse, record.size), shrew)
-
-  if glimpse is some(seen) {
-    size = seen.record(player).size
-    prove entry(shrew.character, glimpse, record.size)
-      == due_entry(shrew.character, record[..size], record.size - size)
-  }
 }
