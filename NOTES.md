@@ -49,13 +49,14 @@
   A day's study that I don't use is lost.
 - `notes` and `theories` have no limit. The notes are twelve lines: Pip, Tansy, Burr and Moss, each
   at the three plants.
-- The list gives what the day's shrew thinks now. For any other it gives the last that I was shown:
-  in a study, in an earlier list, or in the row of its plans for the offer that I then made.
+- The list gives what the shrew that I studied today thinks now. For any other it gives the last
+  that I was shown: in a study, in an earlier list, or in the row of its plans for the offer that I
+  then made.
 - "No theory of you yet" is only for a shrew that has never visited me. In the list, one that had
   none when I last looked, and has been since, "had no theory of you".
-- An age line is there whether or not the shrew has changed its mind. It counts each visit at which
-  I poured an offer, even 0, and not the visitor that's waiting, a refused offer or a visit to a
-  neighbor.
+- An age line starts below its theory's first word, and is there whether or not the shrew has
+  changed its mind. It counts each visit at which I poured an offer, even 0, and not the visitor
+  that's waiting, a refused offer or a visit to a neighbor.
 
 **Input**
 - Case, and spaces or tabs around or between the words, don't matter. The only short forms are `q`

@@ -1,9 +1,9 @@
 # Nectar for Droppings
 
-This is a trading game for the terminal, in which your habits are your reputation.
-You are a pitcher plant, and you have 20 days to outgrow your two neighbors. You offer nectar to
-tree shrews, and they may pay with a dropping, which makes you grow. Each shrew forms a theory of
-you from how you have treated it, tests that theory, and plans how to get the most for the least.
+This is a trading game for the terminal, in which your habits are your reputation. You are a pitcher
+plant, and you have 20 days to outgrow your two neighbors. You offer nectar to tree shrews, and they
+may pay with a dropping, which makes you grow. Each shrew forms a theory of you from how you have
+treated it, tests that theory, and plans how to get the most for the least.
 
 ## How to play a season
 Run `stet build` to build the game, and then `tmp/main` to play a new season. To replay one, give
